@@ -1,0 +1,51 @@
+// Rational arithmetic for claims. It has no limit on size, and none of it is built.
+import big
+
+// This isn't reduced to lowest terms, so compare two of them with `is_at_most`.
+pub spec data Ratio { numerator: Int, denominator: Int }
+
+pub spec fn ratio(numerator: Int, denominator: Int) -> Ratio { Ratio { numerator, denominator } }
+pub spec fn whole(number: Int) -> Ratio { ratio(number, 1) }
+
+pub spec fn Ratio.plus(self, other: Ratio) -> Ratio {
+  ratio(
+    @numerator * other.denominator + other.numerator * @denominator,
+    @denominator * other.denominator,
+  )
+}
+
+pub spec fn Ratio.minus(self, other: Ratio) -> Ratio {
+  @plus(ratio(-other.numerator, other.denominator))
+}
+
+pub spec fn Ratio.times(self, other: Ratio) -> Ratio {
+  ratio(@numerator * other.numerator, @denominator * other.denominator)
+}
+
+pub spec fn Ratio.over(self, other: Ratio) -> Ratio {
+  ratio(@numerator * other.denominator, @denominator * other.numerator)
+}
+
+pub spec fn Ratio.to_the(self, exponent: Int) -> Ratio {
+  ratio(big.power(@numerator, exponent), big.power(@denominator, exponent))
+}
+
+// Both denominators have to be positive.
+pub spec fn Ratio.is_at_most(self, other: Ratio) -> Bool {
+  @numerator * other.denominator <= other.numerator * @denominator
+}
+
+// The floor of this number times 2^bits.
+pub spec fn Ratio.scaled_floor(self, bits: Int) -> Int {
+  if @denominator <= 0 { return 0 }
+  (@numerator * big.power(2, bits)).floor_div(@denominator)
+}
+
+// An entry stands for entry / 2^bits. The scaled floor is the one entry that doesn't exceed the
+// number, while the next entry does.
+pub proof fn scaled_floor_is_the_floor(number: Ratio, bits: Int) {
+  require number.denominator > 0
+
+  claim ratio(number.scaled_floor(bits), big.power(2, bits)).is_at_most(number)
+  claim not ratio(number.scaled_floor(bits) + 1, big.power(2, bits)).is_at_most(number)
+}

@@ -1,0 +1,44 @@
+fn reads_as(text: Str, numerator: u64, denominator: u64) -> Bool {
+  parsed = Fraction.parse(text) else return false
+  expected = Fraction.of(numerator, denominator)
+  parsed.is_at_most(expected) and expected.is_at_most(parsed)
+}
+
+test "each way of writing a constant is read exactly" {
+  expect reads_as("0", 0, 1)
+  expect reads_as("12", 12, 1)
+  expect reads_as("1/3", 1, 3)
+  expect reads_as("0.1", 1, 10)
+  expect reads_as(".5", 1, 2)
+  expect reads_as("2.", 2, 1)
+  expect reads_as("3e-4", 3, 10_000)
+  expect reads_as("2.5E-4", 1, 4000)
+  expect reads_as("1.25e+1", 25, 2)
+  expect reads_as("1.5e3", 1500, 1)
+  expect not reads_as("0.3333333333333333333333333333333333333333333", 1, 3)
+}
+
+test "any fraction reads back" (numerator: u64, denominator: u64) {
+  expect if denominator == 0 {
+    Fraction.parse("{numerator}/0") is none
+  } else {
+    reads_as("{numerator}/{denominator}", numerator, denominator)
+  }
+}
+
+test "what isn't a constant is refused" {
+  text =
+    each("", ".", "-1", "+1", "1/", "/2", "1/2/3", "0.5/2", "1.2.3", "e3", "1e", "1e1.5", "nan")
+  expect Fraction.parse(text) is none
+}
+
+test "an exponent has at most four digits" {
+  expect Fraction.parse(each("1e9999", "1e-9999")) is not none
+  expect Fraction.parse(each("1e10000", "1e-10000", "1e-9223372036854775808")) is none
+}
+
+test "scaling rounds down" {
+  expect Fraction.of(2, 3).scaled_floor(4) == Nat.from_u64(10)
+  expect Fraction.of(3, 4).scaled_floor(2) == Nat.from_u64(3)
+  expect Fraction.of(1, 3).scaled_floor(64) == Nat.from_u64(0x5555_5555_5555_5555)
+}
