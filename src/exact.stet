@@ -49,3 +49,9 @@ pub proof fn scaled_floor_is_the_floor(number: Ratio, bits: Int) {
   claim ratio(number.scaled_floor(bits), big.power(2, bits)).is_at_most(number)
   claim not ratio(number.scaled_floor(bits) + 1, big.power(2, bits)).is_at_most(number)
 }
+
+pub proof fn common_factor_cancels(factor: Int, numerator: Int, denominator: Int) {
+  require factor > 0, denominator > 0
+
+  claim (factor * numerator).floor_div(factor * denominator) == numerator.floor_div(denominator)
+}

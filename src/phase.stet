@@ -1,0 +1,152 @@
+// The pieces that a schedule is made of, and the entry that each gives at a step.
+import big { Nat }
+import ./exact { Ratio, ratio, whole }
+import ./fraction { Fraction }
+import ./span { Span, between, floor_is_exact }
+
+pub type Count = Int where 1 <= it <= Size.max_items()
+
+pub type Piece =
+  | warmup(from: Fraction, to: Fraction)
+  | constant(value: Fraction)
+  | step_decay(from: Fraction, factor: Fraction, interval: Count)
+  | polynomial_decay(from: Fraction, to: Fraction, power: Count)
+  | inverse_time_decay(from: Fraction, rate: Fraction)
+
+pub type Phase { pub readonly piece: Piece, pub readonly steps: Count }
+  claim @piece.heads_the_right_way()
+
+// The schedule's exact value, `step` steps into this phase. This is what every entry is held to.
+pub spec fn Phase.exact_value(self, step: Int) -> Ratio {
+  progress = ratio(step, @steps)
+  match @piece {
+    :warmup(from, to) => from.value().plus(to.value().minus(from.value()).times(progress))
+    :constant(value) => value.value()
+    :step_decay(from, factor, interval) =>
+      from.value().times(factor.value().to_the(step / interval))
+    :polynomial_decay(from, to, power) =>
+      to.value().plus(from.value().minus(to.value()).times(whole(1).minus(progress).to_the(power)))
+    :inverse_time_decay(from, rate) =>
+      from.value().over(whole(1).plus(rate.value().times(whole(step))))
+  }
+}
+
+pub spec fn Phase.exact_entry(self, step: Int, fraction_bits: Int) -> Int {
+  @exact_value(step).scaled_floor(fraction_bits)
+}
+
+// A warmup mustn't fall, and a decay mustn't rise.
+pub spec fn Piece.heads_the_right_way(self) -> Bool {
+  match self {
+    :warmup(from, to) => from.value().is_at_most(to.value())
+    :step_decay(_, factor, _) => factor.value().is_at_most(whole(1))
+    :polynomial_decay(from, to, _) => to.value().is_at_most(from.value())
+    :constant(_) | :inverse_time_decay(_, _) => true
+  }
+}
+
+pub table WrongWay  | message: Str {
+  falling_warmup    | "a warmup can't fall, but `to` is below `from`"
+  growing_factor    | "a decay can't rise, but `factor` is above 1"
+  rising_polynomial | "a decay can't rise, but `to` is above `from`"
+}
+
+pub fn Phase.new(take piece: Piece, steps: Count) -> Phase {
+  claim succeeds == (old piece).heads_the_right_way()
+  claim if succeeds { result.piece == old piece and result.steps == steps }
+
+  match piece {
+    :warmup(from, to) if not from.is_at_most(to) => fail WrongWay.falling_warmup
+    :step_decay(_, factor, _) if not factor.is_at_most(Fraction.of(1, 1)) =>
+      fail WrongWay.growing_factor
+    :polynomial_decay(from, to, _) if not to.is_at_most(from) => fail WrongWay.rising_polynomial
+    else => Phase { piece, steps }
+  }
+}
+
+// A phase, with the arithmetic that's the same at all of its steps already done.
+pub type Curve { pub readonly phase: Phase, pub readonly fraction_bits: Size, span: Span }
+  claim @span.joins(@phase.piece.low(), @phase.piece.high(), @fraction_bits)
+
+// The lower and the higher of the levels that a piece moves between.
+spec fn Piece.low(self) -> Ratio {
+  match self {
+    :warmup(low, _) | :polynomial_decay(_, low, _) => low.value()
+    :constant(_) | :step_decay(_, _, _) | :inverse_time_decay(_, _) => whole(0)
+  }
+}
+
+spec fn Piece.high(self) -> Ratio {
+  match self {
+    :warmup(_, high) | :polynomial_decay(high, _, _) => high.value()
+    :constant(high) | :step_decay(high, _, _) | :inverse_time_decay(high, _) => high.value()
+  }
+}
+
+pub fn Curve.new(phase: Phase, fraction_bits: Size) -> Curve {
+  claim result.phase == phase and result.fraction_bits == fraction_bits
+
+  span = match phase.piece {
+    :warmup(low, high) | :polynomial_decay(high, low, _) => Span(low, high, fraction_bits)
+    :constant(high) | :step_decay(high, _, _) | :inverse_time_decay(high, _) =>
+      Span(Fraction.of(0, 1), high, fraction_bits)
+  }
+
+  Curve { phase, fraction_bits, span }
+}
+
+pub fn Curve.entry(self, step: Size) -> Nat {
+  require step < @phase.steps
+  claim result.value() == @phase.exact_entry(step, @fraction_bits)
+
+  proof entry_follows_weight(self, step)
+  steps = @phase.steps
+  match @phase.piece {
+    :warmup(_, _) => @span.at(Fraction.of(u64(step), u64(steps)))
+    :constant(_) => @span.at(Fraction.of(1, 1))
+    :step_decay(_, factor, interval) => @span.at_power(factor, step / interval)
+    :polynomial_decay(_, _, power) =>
+      @span.at_power(Fraction.of(u64(steps - step), u64(steps)), power)
+    :inverse_time_decay(_, rate) => {
+      elapsed = rate.numerator.mul(Nat.from_u64(u64(step)))
+      @span.at(Fraction(rate.denominator, rate.denominator.add(elapsed)))
+    }
+  }
+}
+
+// How far the phase is from its lower level to its higher one.
+spec fn Phase.weight(self, step: Int) -> Ratio {
+  match @piece {
+    :warmup(_, _) => ratio(step, @steps)
+    :constant(_) => whole(1)
+    :step_decay(_, factor, interval) => factor.value().to_the(step / interval)
+    :polynomial_decay(_, _, power) => ratio(@steps - step, @steps).to_the(power)
+    :inverse_time_decay(_, rate) =>
+      ratio(rate.denominator.value(), rate.denominator.value() + rate.numerator.value() * step)
+  }
+}
+
+proof fn value_follows_weight(phase: Phase, step: Int) {
+  require step >= 0
+
+  claim phase.weight(step).denominator > 0
+  claim phase.exact_value(step)
+    == between(phase.piece.low(), phase.piece.high(), phase.weight(step))
+}
+
+proof fn entry_follows_weight(curve: Curve, step: Int) {
+  require step >= 0
+
+  claim curve.phase.exact_entry(step, curve.fraction_bits)
+    == curve.span.floor_at(curve.phase.weight(step))
+
+  phase = curve.phase
+  value_follows_weight(phase, step)
+  floor_is_exact(
+    curve.span,
+    phase.piece.low(),
+    phase.piece.high(),
+    curve.fraction_bits,
+    phase.weight(step),
+  )
+}

@@ -1,0 +1,38 @@
+fn number(text: Str) -> Fraction {
+  Fraction.parse(text) else panic("the test's constant is valid")
+}
+
+fn entries(piece: Piece, steps: Count, fraction_bits: Size) -> List<Text> {
+  curve = Curve(Phase(piece, steps), fraction_bits)
+  List.filled_by(steps, step => curve.entry(step).decimal())
+}
+
+test "a warmup starts at `from`, and stops one step short of `to`" {
+  expect entries(:warmup(number("0"), number("1")), 4, 4) == ["0", "4", "8", "12"]
+  expect entries(:warmup(number("1/3"), number("2/3")), 3, 8) == ["85", "113", "142"]
+}
+
+test "a constant is exact in all 64 fraction bits" {
+  expect entries(:constant(number("0.1")), 1, 64) == ["1844674407370955161"]
+}
+
+test "step decay applies its factor once in each interval, and rounds only at the end" {
+  expect entries(:step_decay(number("1"), number("1/2"), 2), 5, 4) == ["16", "16", "8", "8", "4"]
+  expect entries(:step_decay(number("10"), number("0.95"), 1), 4, 0) == ["10", "9", "9", "8"]
+  expect entries(:step_decay(number("1"), number("0"), 1), 2, 4) == ["16", "0"]
+}
+
+test "polynomial decay falls toward `to`" {
+  expect entries(:polynomial_decay(number("1"), number("0"), 2), 4, 4) == ["16", "9", "4", "1"]
+  expect entries(:polynomial_decay(number("1"), number("1/2"), 3), 2, 4) == ["16", "9"]
+}
+
+test "inverse-time decay divides by 1 + rate * step" {
+  expect entries(:inverse_time_decay(number("1"), number("1/2")), 4, 4) == ["16", "10", "8", "6"]
+}
+
+test "a piece that heads the wrong way is refused" {
+  expect Phase(:warmup(number("0.2"), number("0.1")), 1) fails :falling_warmup
+  expect Phase(:step_decay(number("1"), number("1.01"), 1), 1) fails :growing_factor
+  expect Phase(:polynomial_decay(number("0.1"), number("0.2"), 1), 1) fails :rising_polynomial
+}
