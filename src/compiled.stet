@@ -1,0 +1,106 @@
+// Compiles a schedule into its table. The claims on Table are the rules in NOTES.md.
+import u128 { U128 }
+import ./phase { Curve, Phase }
+import ./schedule { Schedule }
+
+pub type Table {
+  pub readonly schedule: Schedule,
+  pub readonly entries: List<U128>,
+  pub readonly starts: List<Size>,  // the step at which each phase begins
+}
+  // There's one entry for each training step, and each phase begins where the schedule says.
+  claim @entries.size == @schedule.steps
+  claim @starts.size == @schedule.phases.size
+  claim every index, start in @starts { start == @schedule.start_of(index) }
+
+  // Every entry is the floor of its exact value.
+  claim every index, phase in @schedule.phases {
+    is_exact(@entries, @starts[index], phase, @schedule.format.fraction_bits)
+  }
+
+  // No entry overflows the format or exceeds the declared peak.
+  claim every entry in @entries { is_allowed(@schedule, entry.value()) }
+
+spec fn is_exact(entries: [U128], start: Int, phase: Phase, fraction_bits: Int) -> Bool {
+  0 <= start and start + phase.steps <= entries.size and every step in start..start + phase.steps {
+    entries[step].value() == phase.exact_entry(step - start, fraction_bits)
+  }
+}
+
+spec fn is_allowed(schedule: Schedule, entry: Int) -> Bool {
+  schedule.format.holds(entry) and schedule.is_within_peak(entry)
+}
+
+spec fn is_phase_allowed(schedule: Schedule, phase: Phase) -> Bool {
+  every step in 0..phase.steps {
+    is_allowed(schedule, phase.exact_entry(step, schedule.format.fraction_bits))
+  }
+}
+
+pub type Excess = overflows_format | exceeds_peak
+pub data Rejection { excess: Excess, phase_index: Size, step: Size }
+
+pub fn compile(schedule: Schedule) -> Table {
+  // A schedule is rejected only for an entry that really overflows or exceeds the peak.
+  claim succeeds == every phase in schedule.phases { is_phase_allowed(schedule, phase) }
+  claim if succeeds { result.schedule == schedule }
+
+  var entries = List<U128>(), starts = List<Size>()
+  entries.reserve(schedule.steps)
+  for index, phase in schedule.phases {
+    invariant entries.size == schedule.start_of(index) and starts.size == index
+    invariant every done in 0..index {
+      starts[done] == schedule.start_of(done)
+        and is_exact(entries, starts[done], schedule.phases[done], schedule.format.fraction_bits)
+        and is_phase_allowed(schedule, schedule.phases[done])
+    }
+
+    invariant every entry in entries { is_allowed(schedule, entry.value()) }
+
+    starts.push(entries.size)
+    append_phase(edit entries, schedule, index)
+  }
+
+  Table { schedule, entries, starts }
+}
+
+fn append_phase(edit entries: List<U128>, schedule: Schedule, phase_index: Size) {
+  require phase_index < schedule.phases.size
+  spec start = old entries.size
+  claim succeeds == is_phase_allowed(schedule, schedule.phases[phase_index])
+  claim if succeeds {
+    entries.size == start + schedule.phases[phase_index].steps
+      and entries[..start] == old entries
+      and is_exact(entries, start, schedule.phases[phase_index], schedule.format.fraction_bits)
+      and every step in start..entries.size { is_allowed(schedule, entries[step].value()) }
+  }
+
+  format = schedule.format
+  curve = Curve(schedule.phases[phase_index], format.fraction_bits)
+  peak = schedule.peak.scaled_floor(format.fraction_bits)
+  for step in 0..curve.phase.steps {
+    entry = curve.entry(step)
+    proof schedule.peak_is_a_floor(entry.value())
+    word = format.fit(entry)
+      else fail Rejection { excess: :overflows_format, phase_index, step: entries.size }
+    if entry.compare(peak) > 0 {
+      fail Rejection { excess: :exceeds_peak, phase_index, step: entries.size }
+    }
+
+    entries.push(word)
+  }
+}
+
+// Returns the first step that has the largest entry.
+pub fn Table.peak_step(self) -> Size {
+  claim result < @entries.size
+  claim every entry in @entries { entry.value() <= @entries[result].value() }
+  claim every step in 0..result { @entries[step].value() < @entries[result].value() }
+
+  var highest: Size = 0
+  for step, entry in @entries {
+    if @entries[highest] < entry { highest = step }
+  }
+
+  highest
+}

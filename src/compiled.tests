@@ -1,0 +1,48 @@
+import ./fixed_point { Format }
+import ./fraction { Fraction }
+import ./schedule { StepsMismatch }
+
+const format = Format { integer_bits: 0, fraction_bits: 4 }
+
+fn sixteenths(count: u64) -> Fraction { Fraction.of(count, 16) }
+
+// Two steps of warmup from 0 to 1/2, and then three at a constant level.
+fn warm_then_hold(level: Fraction, peak: Fraction, steps: Int = 5) -> Schedule {
+  phases: List<Phase> = [
+    Phase(:warmup(sixteenths(0), sixteenths(8)), 2),
+    Phase(:constant(level), 3),
+  ]
+  Schedule(format, peak, steps, phases)
+}
+
+test "phases follow one another, with an entry for each step" {
+  compiled = compile(warm_then_hold(sixteenths(8), peak: sixteenths(8)))
+  expect compiled.entries.map(entry => entry.low) == [0, 4, 8, 8, 8]
+  expect compiled.starts == [0, 2]
+  expect compiled.peak_step() == 2
+}
+
+test "the phases have to add up to the step count" {
+  steps = each(4, 6)
+  expect warm_then_hold(sixteenths(8), sixteenths(8), steps) fails StepsMismatch {
+    in_phases: 5,
+    ..,
+  }
+}
+
+test "an entry above the peak is rejected, however slightly" {
+  expect compile(warm_then_hold(sixteenths(8), peak: Fraction.of(4999, 10_000))) fails Rejection {
+    excess: :exceeds_peak,
+    phase_index: 1,
+    step: 2,
+  }
+}
+
+test "a value overflows only when its floor does" {
+  expect compile(warm_then_hold(Fraction.of(999, 1000), peak: sixteenths(16))).entries[2].low == 15
+  expect compile(warm_then_hold(sixteenths(16), peak: sixteenths(16))) fails Rejection {
+    excess: :overflows_format,
+    phase_index: 1,
+    step: 2,
+  }
+}

@@ -1,0 +1,38 @@
+// Unsigned fixed-point formats. UQ2.30 has 2 integer bits and 30 fraction bits.
+import big { Nat }
+import u128 { U128 }
+
+pub type IntegerBits = Int where 0 <= it <= 128
+pub type FractionBits = Int where 0 <= it <= 64
+
+pub data Format { integer_bits: IntegerBits, fraction_bits: FractionBits }
+  where 1 <= integer_bits + fraction_bits <= 128
+
+pub fn Format.parse(text: Str) -> Format? {
+  (integer, some(fraction)) = (try text.strip_prefix("UQ")).cut('.') else return none
+  integer_bits = try IntegerBits.of(try integer.parse_digits(10))
+  fraction_bits = try FractionBits.of(try fraction.parse_digits(10))
+  if not (1 <= integer_bits + fraction_bits <= 128) { return none }
+  Format { integer_bits, fraction_bits }
+}
+
+pub fn Format.name(self) -> Text { "UQ{@integer_bits}.{@fraction_bits}" }
+pub fn Format.bits(self) -> Int { @integer_bits + @fraction_bits }
+
+pub spec fn Format.holds(self, entry: Int) -> Bool {
+  0 <= entry < big.power(2, @integer_bits + @fraction_bits)
+}
+
+// Returns none if the entry overflows this format.
+pub fn Format.fit(self, entry: Nat) -> U128? {
+  claim (result is not none) == @holds(entry.value())
+  claim if result is some(word) { word.value() == entry.value() }
+
+  prove if @holds(entry.value()) { big.bit_size(entry.value()) <= @bits() } by {
+    big.bit_size_at_most(entry.value(), @bits())
+  }
+
+  if entry.bit_length() > @bits() { return none }
+  limbs = entry.low_limbs(2)
+  U128 { high: limbs[1], low: limbs[0] }
+}

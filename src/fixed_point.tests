@@ -1,0 +1,15 @@
+test "a format's name reads back" (format: Format) { expect Format.parse(format.name()) == format }
+
+test "a format has 1 to 128 bits, of which at most 64 are fraction bits" {
+  expect Format.parse("UQ64.64") == Format { integer_bits: 64, fraction_bits: 64 }
+  expect Format.parse(each("UQ0.0", "UQ0.65", "UQ65.64", "UQ129.0", "Q1.15", "UQ16", "UQ-1.8"))
+    is none
+}
+
+test "the largest entry fits, and the next one overflows" (format: Format) {
+  one = Nat.from_u64(1)
+  limit = one.shl(format.bits())
+  largest = limit.checked_sub(one) else panic("a power of two is at least 1")
+  expect format.fit(largest) == u128.max_value.shr(128 - format.bits())
+  expect format.fit(limit) is none
+}

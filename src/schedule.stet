@@ -1,0 +1,58 @@
+// A whole schedule, as its author specified it.
+import big { Nat }
+import ./exact { ratio }
+import ./fixed_point { Format }
+import ./fraction { Fraction }
+import ./phase { Count, Phase }
+
+pub type Schedule {
+  pub readonly format: Format,
+  pub readonly peak: Fraction,
+  pub readonly steps: Count,
+  pub readonly phases: List<Phase>,
+}
+  claim @steps == total_steps(@phases)
+
+pub type StepsMismatch { pub declared: Count, pub in_phases: i128 }
+
+pub spec fn total_steps(phases: [Phase]) -> Int { phases.sum(phase => phase.steps) }
+
+// A phase begins when all of those before it have run.
+pub spec fn Schedule.start_of(self, index: Int) -> Int {
+  require 0 <= index <= @phases.size
+
+  total_steps(@phases[..index])
+}
+
+pub spec fn Schedule.is_within_peak(self, entry: Int) -> Bool {
+  ratio(entry, big.power(2, @format.fraction_bits)).is_at_most(@peak.value())
+}
+
+pub fn Schedule.new(
+  format: Format,
+  take peak: Fraction,
+  steps: Count,
+  take phases: List<Phase>,
+) -> Schedule {
+  claim succeeds == (steps == total_steps(old phases))
+  claim if succeeds {
+    result.format == format and result.peak == old peak and result.phases == old phases
+  }
+
+  var in_phases: i128 = 0
+  for phase in phases { in_phases += phase.steps }
+  if in_phases != steps { fail StepsMismatch { declared: steps, in_phases } }
+  Schedule { format, peak, steps, phases }
+}
+
+// So an entry can be compared with the peak without any fractions.
+pub proof fn Schedule.peak_is_a_floor(self, entry: Int) {
+  claim @is_within_peak(entry) == (entry <= @peak.value().scaled_floor(@format.fraction_bits))
+
+  peak = @peak.value()
+  big.at_most_quotient(
+    entry,
+    peak.numerator * big.power(2, @format.fraction_bits),
+    peak.denominator,
+  )
+}
