@@ -21,6 +21,16 @@ pub type Table {
   // No entry overflows the format or exceeds the declared peak.
   claim every entry in @entries { is_allowed(@schedule, entry.value()) }
 
+// Within a warmup, no entry is lower than the one before it.
+pub proof fn Table.warmup_never_decreases(self, index: Int, step: Int) {
+  require 0 <= index < @starts.size, @schedule.phases[index].piece is :warmup(_, _)
+  require @starts[index] < step < @starts[index] + @schedule.phases[index].steps
+
+  claim @entries[step - 1].value() <= @entries[step].value()
+
+  @schedule.phases[index].warmup_never_falls(step - @starts[index], @schedule.format.fraction_bits)
+}
+
 spec fn is_exact(entries: [U128], start: Int, phase: Phase, fraction_bits: Int) -> Bool {
   0 <= start and start + phase.steps <= entries.size and every step in start..start + phase.steps {
     entries[step].value() == phase.exact_entry(step - start, fraction_bits)

@@ -46,3 +46,9 @@ test "a value overflows only when its floor does" {
     step: 2,
   }
 }
+
+test "a warmup that's finer than the format stalls, and never steps back" {
+  warmup = Phase(:warmup(sixteenths(1), sixteenths(4)), 7)
+  compiled = compile(Schedule(format, sixteenths(4), 7, [warmup]))
+  expect compiled.entries.map(entry => entry.low) == [1, 1, 1, 2, 2, 3, 3]
+}

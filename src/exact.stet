@@ -55,3 +55,18 @@ pub proof fn common_factor_cancels(factor: Int, numerator: Int, denominator: Int
 
   claim (factor * numerator).floor_div(factor * denominator) == numerator.floor_div(denominator)
 }
+
+pub proof fn floor_keeps_order(lower: Ratio, higher: Ratio, bits: Int) {
+  require lower.denominator > 0, higher.denominator > 0, lower.is_at_most(higher)
+
+  claim lower.scaled_floor(bits) <= higher.scaled_floor(bits)
+
+  scaled_floor_is_the_floor(lower, bits)
+  scaled_floor_is_the_floor(higher, bits)
+  scale = big.power(2, bits)
+  floor = lower.scaled_floor(bits)
+  prove floor * lower.denominator * higher.denominator
+    <= lower.numerator * scale * higher.denominator
+  prove lower.numerator * higher.denominator * scale <= higher.numerator * lower.denominator * scale
+  prove floor * higher.denominator <= higher.numerator * scale
+}

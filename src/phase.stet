@@ -150,3 +150,11 @@ proof fn entry_follows_weight(curve: Curve, step: Int) {
     phase.weight(step),
   )
 }
+
+pub proof fn Phase.warmup_never_falls(self, step: Int, fraction_bits: Int) {
+  require @piece is :warmup(_, _)
+
+  claim @exact_entry(step - 1, fraction_bits) <= @exact_entry(step, fraction_bits)
+
+  exact.floor_keeps_order(@exact_value(step - 1), @exact_value(step), fraction_bits)
+}
