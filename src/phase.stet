@@ -13,6 +13,14 @@ pub type Piece =
   | polynomial_decay(from: Fraction, to: Fraction, power: Count)
   | inverse_time_decay(from: Fraction, rate: Fraction)
 
+pub table PieceKind  | keyword: Str {
+  warmup             | "warmup"
+  constant           | "constant"
+  step_decay         | "step-decay"
+  polynomial_decay   | "polynomial-decay"
+  inverse_time_decay | "inverse-time-decay"
+}
+
 pub type Phase { pub readonly piece: Piece, pub readonly steps: Count }
   claim @piece.heads_the_right_way()
 

@@ -1,0 +1,128 @@
+// Reads a schedule file. README.md describes what may be in one.
+import ./fixed_point { Format }
+import ./fraction { Fraction }
+import ./phase { Count, Phase, Piece, PieceKind, WrongWay }
+import ./schedule { Schedule }
+
+// `line` counts from 1, and is none if the mistake is in the file as a whole.
+pub data Mistake { line: Int?, message: Text }
+
+type BadLine { message: Text }
+
+// What the lines so far have said.
+type Draft {
+  format: Format? = none,
+  peak: Fraction? = none,
+  steps: Count? = none,
+  phases: List<Phase> = [],
+}
+
+// The NAME=VALUE words of a phase that haven't been read yet.
+type Parameters { unread: Map<Text, Text> }
+
+pub fn parse(text: Str) -> Schedule {
+  var draft = Draft {}
+  for index, line in text.trim_prefix("\u{feff}").lines() {
+    (content, _comment) = line.cut('#')
+    draft.add_line(content.words().list()) catch e {
+      fail Mistake { line: index + 1, message: e.message }
+    }
+  }
+
+  draft.finish()
+}
+
+fn Draft.add_line(edit self, words: [Str]) {
+  match words {
+    [] => {}
+    ["format", text] => set_once(edit @format, "format", parse_format(text))
+    ["peak", text] => set_once(edit @peak, "peak", parse_fraction("peak", text))
+    ["steps", text] => set_once(edit @steps, "steps", parse_count("steps", text))
+    ["format" | "peak" | "steps", ..] => fail BadLine { message: "`{words[0]}` takes one value" }
+    [keyword, ..] => @phases.push(parse_phase(keyword, words[1..]))
+  }
+}
+
+fn set_once<T>(edit setting: T?, name: Str, take value: T) {
+  if setting is not none { fail BadLine { message: "`{name}` is given twice" } }
+  setting = value
+}
+
+fn Draft.finish(self) -> Schedule {
+  format = @format else fail missing_line("format")
+  peak = @peak else fail missing_line("peak")
+  steps = @steps else fail missing_line("steps")
+  Schedule(format, peak, steps, @phases) catch e {
+    fail Mistake {
+      line: none,
+      message: "`steps` is {e.declared}, but the phases add up to {e.in_phases}",
+    }
+  }
+}
+
+fn missing_line(name: Str) -> Mistake {
+  Mistake { line: none, message: "there's no `{name}` line" }
+}
+
+fn parse_phase(keyword: Str, words: [Str]) -> Phase {
+  kind = PieceKind.all.first_where(each => each.keyword == keyword) else {
+    pieces = PieceKind.all.map(each => each.keyword).join(", ")
+    fail BadLine { message: "`{keyword}` isn't format, peak, steps or a piece ({pieces})" }
+  }
+
+  var given = Parameters.parse(words)
+  steps = given.count("steps")
+  piece: Piece = match kind {
+    :warmup => :warmup(given.fraction("from"), given.fraction("to"))
+    :constant => :constant(given.fraction("value"))
+    :step_decay =>
+      :step_decay(given.fraction("from"), given.fraction("factor"), given.count("every"))
+    :polynomial_decay =>
+      :polynomial_decay(given.fraction("from"), given.fraction("to"), given.count("power"))
+    :inverse_time_decay => :inverse_time_decay(given.fraction("from"), given.fraction("rate"))
+  }
+
+  if given.unread.keys().first() is some(name) {
+    fail BadLine { message: "{keyword} has no parameter `{name}`" }
+  }
+
+  Phase(piece, steps) catch e { fail BadLine { message: e.message } }
+}
+
+fn Parameters.parse(words: [Str]) -> Parameters {
+  var unread = Map<Text, Text>()
+  for word in words {
+    (name, some(value)) = word.cut('=')
+      else fail BadLine { message: "expected NAME=VALUE, but found `{word}`" }
+    if unread.has(name) { fail BadLine { message: "`{name}` is given twice" } }
+    unread[name] = value
+  }
+
+  Parameters { unread }
+}
+
+fn Parameters.text(edit self, name: Str) -> Text {
+  @unread.swap_remove(name) else fail BadLine { message: "`{name}=` is missing" }
+}
+
+fn Parameters.fraction(edit self, name: Str) -> Fraction { parse_fraction(name, @text(name)) }
+fn Parameters.count(edit self, name: Str) -> Count { parse_count(name, @text(name)) }
+
+fn parse_fraction(name: Str, text: Str) -> Fraction {
+  Fraction.parse(text)
+    else fail bad_value(name, "a number with no sign, such as 2, 1/3, 0.001 or 3e-4", text)
+}
+
+fn parse_count(name: Str, text: Str) -> Count {
+  if text.parse_digits(10) is some(number) and Count.of(number) is some(count) { return count }
+  fail bad_value(name, "a whole number from 1 to 2^48", text)
+}
+
+fn parse_format(text: Str) -> Format {
+  Format.parse(text)
+    else fail bad_value("format", "UQm.n, with n at most 64 and m + n from 1 to 128", text)
+}
+
+fn bad_value(name: Str, expected: Str, found: Str) -> BadLine {
+  BadLine { message: "`{name}` has to be {expected}, but is `{found}`" }
+}

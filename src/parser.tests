@@ -1,0 +1,71 @@
+const header = "format UQ1.8\npeak 1\nsteps 4\n"
+
+// Returns the message for a mistake in the line that follows a valid header.
+fn complaint(line: Str) -> Text {
+  _ = parse(header + line) catch e {
+    expect e.line == 4
+    return e.message
+  }
+
+  "no mistake"
+}
+
+test "each piece is read with its parameters, in any order" {
+  schedule = parse("""
+    warmup steps=1 from=1/9 to=2/9
+    constant value=3/9 steps=2
+    step-decay every=7 factor=5/9 from=4/9 steps=3
+    polynomial-decay steps=4 to=6/9 from=7/9 power=8
+    inverse-time-decay steps=5 rate=10/9 from=8/9
+    steps 15
+    peak 11/9
+    format UQ3.20
+    """)
+
+  ninths = List.filled_by(12, count => Fraction.of(u64(count), 9))
+  expect schedule.format == Format { integer_bits: 3, fraction_bits: 20 }
+  expect schedule.peak == ninths[11]
+  expect schedule.phases == [
+    Phase(:warmup(ninths[1], ninths[2]), 1),
+    Phase(:constant(ninths[3]), 2),
+    Phase(:step_decay(ninths[4], ninths[5], 7), 3),
+    Phase(:polynomial_decay(ninths[7], ninths[6], 8), 4),
+    Phase(:inverse_time_decay(ninths[8], ninths[10]), 5),
+  ]
+}
+
+test "comments, blank lines, tabs, CR LF and a byte-order mark are ignored" {
+  expect parse("\u{feff}# a run\r\n\r\n{header}\tconstant\tsteps=4  value=1# flat\r\n")
+    == parse("{header}constant steps=4 value=1")
+}
+
+test "a mistake in a line is explained" {
+  expect complaint("peak 2") == "`peak` is given twice"
+  expect complaint("steps") == "`steps` takes one value"
+  expect complaint("format Q1.8")
+    == "`format` has to be UQm.n, with n at most 64 and m + n from 1 to 128, but is `Q1.8`"
+  expect complaint("cosine steps=4").starts_with("`cosine` isn't format, peak, steps or a piece (")
+  expect complaint("constant steps=4") == "`value=` is missing"
+  expect complaint("constant steps=4 1") == "expected NAME=VALUE, but found `1`"
+  expect complaint("constant steps=4 value=1 value=1") == "`value` is given twice"
+  expect complaint("constant steps=4 value=1 to=0") == "constant has no parameter `to`"
+  expect complaint("constant steps=0 value=1")
+    == "`steps` has to be a whole number from 1 to 2^48, but is `0`"
+  expect complaint("constant steps=4 value=-1")
+    == "`value` has to be a number with no sign, such as 2, 1/3, 0.001 or 3e-4, but is `-1`"
+  expect complaint("warmup steps=4 from=1 to=0") == "a warmup can't fall, but `to` is below `from`"
+}
+
+test "a mistake in the whole file is explained" {
+  expect parse("") fails Mistake { line: none, message: "there's no `format` line" }
+  expect parse("format UQ1.8") fails Mistake { line: none, message: "there's no `peak` line" }
+  expect parse("format UQ1.8\npeak 1") fails Mistake {
+    line: none,
+    message: "there's no `steps` line",
+  }
+
+  expect parse(header) fails Mistake {
+    line: none,
+    message: "`steps` is 4, but the phases add up to 0",
+  }
+}
