@@ -19,6 +19,20 @@ pub fn Format.parse(text: Str) -> Format? {
 pub fn Format.name(self) -> Text { "UQ{@integer_bits}.{@fraction_bits}" }
 pub fn Format.bits(self) -> Int { @integer_bits + @fraction_bits }
 
+// An entry is stored in the smallest machine word that holds it, so that a table loads as an array.
+pub fn Format.word_bytes(self) -> Int {
+  claim result is 1 | 2 | 4 | 8 | 16
+  claim @bits() <= 8 * result
+
+  match @bits() {
+    1..=8 => 1
+    9..=16 => 2
+    17..=32 => 4
+    33..=64 => 8
+    else => 16
+  }
+}
+
 pub spec fn Format.holds(self, entry: Int) -> Bool {
   0 <= entry < big.power(2, @integer_bits + @fraction_bits)
 }
