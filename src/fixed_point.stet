@@ -50,3 +50,14 @@ pub fn Format.fit(self, entry: Nat) -> U128? {
   limbs = entry.low_limbs(2)
   U128 { high: limbs[1], low: limbs[0] }
 }
+
+pub fn Format.hex(self, entry: U128) -> Text { entry.hex(@bits().ceil_div(4)) }
+
+// The number that an entry stands for. It's exact, since entry / 2^n is entry * 5^n / 10^n.
+pub fn Format.decimal(self, entry: U128) -> Text {
+  scaled = Nat.from_limbs([entry.low, entry.high]).mul(Nat.from_u64(5).pow(@fraction_bits))
+  digits = scaled.decimal().pad_start(@fraction_bits + 1, '0')
+  if @fraction_bits == 0 { return digits }
+  point = digits.size - @fraction_bits
+  "{digits[..point]}.{digits[point..]}".without_trailing_zeros()
+}

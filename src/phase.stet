@@ -21,6 +21,16 @@ pub table PieceKind  | keyword: Str {
   inverse_time_decay | "inverse-time-decay"
 }
 
+pub fn Piece.kind(self) -> PieceKind {
+  match self {
+    :warmup(_, _) => :warmup
+    :constant(_) => :constant
+    :step_decay(_, _, _) => :step_decay
+    :polynomial_decay(_, _, _) => :polynomial_decay
+    :inverse_time_decay(_, _) => :inverse_time_decay
+  }
+}
+
 pub type Phase { pub readonly piece: Piece, pub readonly steps: Count }
   claim @piece.heads_the_right_way()
 

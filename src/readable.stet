@@ -1,0 +1,32 @@
+// What people read about a table: its hex listing and its report.
+import ./compiled { Table }
+
+// Passes the listing to `add`, a line at a time. All but the entries is in // comments.
+pub fn write_listing<E>(compiled: Table, add: fn([u8]) fails E) {
+  format = compiled.schedule.format
+  add("// {format.name()}, {compiled.entries.size.with_noun("step", "steps")}\n")
+  for index, phase in compiled.schedule.phases {
+    add("// {describe_phase(compiled, index)}\n")
+    start = compiled.starts[index]
+    for step in start..start + phase.steps {
+      add("{format.hex(compiled.entries[step])}  // {step}\n")
+    }
+  }
+}
+
+pub fn report(compiled: Table) -> Text {
+  format = compiled.schedule.format
+  peak_step = compiled.peak_step()
+  peak = compiled.entries[peak_step]
+  var text = "format {format.name()}, in {format.word_bytes()}-byte little-endian words\n"
+  text.add("{compiled.entries.size.with_noun("entry", "entries")}\n")
+  text.add("peak entry 0x{format.hex(peak)} = {format.decimal(peak)}, first at step {peak_step}\n")
+  for index in 0..compiled.starts.size { text.add("{describe_phase(compiled, index)}\n") }
+  text
+}
+
+fn describe_phase(compiled: Table, index: Size) -> Text {
+  phase = compiled.schedule.phases[index]
+  length = phase.steps.with_noun("step", "steps")
+  "phase {index + 1} begins at step {compiled.starts[index]}: {phase.piece.kind().keyword}, {length}"
+}

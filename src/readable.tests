@@ -1,0 +1,38 @@
+import ./compiled { compile }
+import ./parser
+
+fn sample() -> Table {
+  compile(parser.parse("""
+    format UQ1.8
+    peak 1.5
+    steps 4
+    warmup steps=3 from=0 to=1.5
+    step-decay steps=1 from=1.1 factor=1/2 every=1
+    """))
+}
+
+test "the listing has a line for each step, under its phase" {
+  var listing = List<u8>()
+  write_listing(sample(), line => listing.extend(line))
+  expect listing.utf8() == """
+    // UQ1.8, 4 steps
+    // phase 1 begins at step 0: warmup, 3 steps
+    000  // 0
+    080  // 1
+    100  // 2
+    // phase 2 begins at step 3: step-decay, 1 step
+    119  // 3
+
+    """
+}
+
+test "the report gives the largest entry, not the declared peak, and where each phase begins" {
+  expect report(sample()) == """
+    format UQ1.8, in 2-byte little-endian words
+    4 entries
+    peak entry 0x119 = 1.09765625, first at step 3
+    phase 1 begins at step 0: warmup, 3 steps
+    phase 2 begins at step 3: step-decay, 1 step
+
+    """
+}
