@@ -1,5 +1,6 @@
-// What people read about a table: its hex listing and its report.
-import ./compiled { Table }
+// What people read: a table's hex listing and report, or why there's no table.
+import ./compiled { Rejection, Table }
+import ./schedule { Schedule }
 
 // Passes the listing to `add`, a line at a time. All but the entries is in // comments.
 pub fn write_listing<E>(compiled: Table, add: fn([u8]) fails E) {
@@ -29,4 +30,16 @@ fn describe_phase(compiled: Table, index: Size) -> Text {
   phase = compiled.schedule.phases[index]
   length = phase.steps.with_noun("step", "steps")
   "phase {index + 1} begins at step {compiled.starts[index]}: {phase.piece.kind().keyword}, {length}"
+}
+
+pub fn explain(rejection: Rejection, schedule: Schedule) -> Text {
+  format = schedule.format
+  problem: Text = match rejection.excess {
+    :overflows_format =>
+      "overflows {format.name()}, which holds values below 2^{format.integer_bits}"
+    :exceeds_peak => "exceeds the declared peak"
+  }
+
+  keyword = schedule.phases[rejection.phase_index].piece.kind().keyword
+  "step {rejection.step}, in phase {rejection.phase_index + 1} ({keyword}), {problem}"
 }
