@@ -1,6 +1,7 @@
 // Every piece of a schedule moves between two levels. A Span finds the entry that lies a given
 // fraction of the way from the lower level to the higher one.
 import big { Nat }
+import ./bounds
 import ./exact { Ratio, ratio }
 import ./fraction { Fraction, quotient }
 
@@ -13,12 +14,14 @@ pub spec fn between(low: Ratio, high: Ratio, weight: Ratio) -> Ratio {
   low.plus(high.minus(low).times(weight))
 }
 
-pub spec fn Span.floor_at(self, weight: Ratio) -> Int {
+spec fn Span.value_at(self, weight: Ratio) -> Ratio {
   ratio(
     @base.value() * weight.denominator + @rise.value() * weight.numerator,
     @denominator.value() * weight.denominator,
-  ).scaled_floor(0)
+  )
 }
+
+pub spec fn Span.floor_at(self, weight: Ratio) -> Int { @value_at(weight).scaled_floor(0) }
 
 pub spec fn Span.joins(self, low: Ratio, high: Ratio, bits: Int) -> Bool {
   @base.value() == low.numerator * high.denominator * big.power(2, bits)
@@ -51,7 +54,34 @@ pub fn Span.at(self, weight: Fraction) -> Nat {
 pub fn Span.at_power(self, factor: Fraction, exponent: Size) -> Nat {
   claim result.value() == @floor_at(factor.value().to_the(exponent))
 
+  // If both bounds on the weight give one entry, the weight gives it too. If they don't, tighten
+  // them, until it's about as cheap to work out the whole power.
+  exact_bits = i128(exponent) * factor.denominator.bit_length()
+  var precision: Size = 128
+  while precision < exact_bits / 16 {
+    weight = bounds.of_power(factor, exponent, precision)
+    scale = Nat.from_u64(1).shl(precision)
+    low = Fraction(weight.low, scale)
+    high = Fraction(weight.high, scale)
+    proof floor_rises_with_weight(self, low.value(), factor.value().to_the(exponent))
+    proof floor_rises_with_weight(self, factor.value().to_the(exponent), high.value())
+    entry = @at(low)
+    if entry == @at(high) { return entry }
+    precision *= 2
+  }
+
   @at(Fraction(factor.numerator.pow(exponent), factor.denominator.pow(exponent)))
+}
+
+proof fn floor_rises_with_weight(span: Span, lower: Ratio, higher: Ratio) {
+  require lower.denominator > 0, higher.denominator > 0, lower.is_at_most(higher)
+
+  claim span.floor_at(lower) <= span.floor_at(higher)
+
+  steepness = span.rise.value() * span.denominator.value()
+  prove steepness * (lower.numerator * higher.denominator)
+    <= steepness * (higher.numerator * lower.denominator)
+  exact.floor_keeps_order(span.value_at(lower), span.value_at(higher), 0)
 }
 
 pub proof fn floor_is_exact(span: Span, low: Ratio, high: Ratio, bits: Int, weight: Ratio) {

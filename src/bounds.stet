@@ -1,0 +1,88 @@
+// A power such as 0.99999^1000000 has millions of digits. This encloses it between two short
+// numbers, which is nearly always enough to tell what its floor is.
+import big { Nat }
+import ./exact { Ratio, ratio }
+import ./fraction { Fraction }
+
+// The numbers from low / 2^precision to high / 2^precision.
+pub data Bounds { low: Nat, high: Nat }
+
+pub spec fn Bounds.enclose(self, number: Ratio, precision: Int) -> Bool {
+  number.denominator > 0
+    and ratio(@low.value(), big.power(2, precision)).is_at_most(number)
+    and number.is_at_most(ratio(@high.value(), big.power(2, precision)))
+}
+
+pub fn of_power(base: Fraction, exponent: Size, precision: Size) -> Bounds {
+  require exponent >= 1
+  claim result.enclose(base.value().to_the(exponent), precision)
+
+  low = base.scaled_floor(precision)
+  proof exact.scaled_floor_is_the_floor(base.value(), precision)
+  Bounds { low, high: low.add(Nat.from_u64(1)) }.raise(
+    exponent,
+    precision,
+    proof_only(base.value()),
+  )
+}
+
+fn Bounds.raise(self, exponent: Size, precision: Size, base: ProofOnly<Ratio>) -> Bounds {
+  require exponent >= 1
+  proved require @enclose(base, precision)
+  claim result.enclose(base.to_the(exponent), precision)
+  decreases exponent
+
+  if exponent == 1 { return copy self }
+  half = exponent / 2
+  root = @raise(half, precision, base)
+  square = root.times(root, precision)
+  proof product_is_enclosed(root, base.to_the(half), root, base.to_the(half), square, precision)
+  proof exact.exponents_add(base, half, half)
+  if exponent % 2 == 0 { return square }
+
+  product = @times(square, precision)
+  proof product_is_enclosed(self, base, square, base.to_the(2 * half), product, precision)
+  product
+}
+
+// Rounds the low end down and the high end up.
+fn Bounds.times(self, other: Bounds, precision: Size) -> Bounds {
+  claim result.covers_product(self, other, precision)
+
+  Bounds {
+    low: @low.mul(other.low).shr(precision),
+    high: @high.mul(other.high).shr(precision).add(Nat.from_u64(1)),
+  }
+}
+
+spec fn Bounds.covers_product(self, first: Bounds, second: Bounds, precision: Int) -> Bool {
+  @low.value() * big.power(2, precision) <= first.low.value() * second.low.value()
+    and first.high.value() * second.high.value() <= @high.value() * big.power(2, precision)
+}
+
+proof fn product_is_enclosed(
+  first: Bounds,
+  x: Ratio,
+  second: Bounds,
+  y: Ratio,
+  product: Bounds,
+  precision: Int,
+) {
+  require first.enclose(x, precision), second.enclose(y, precision)
+  require product.covers_product(first, second, precision)
+
+  claim product.enclose(x.times(y), precision)
+
+  scale = big.power(2, precision)
+  lows = ratio(first.low.value(), scale).times(ratio(second.low.value(), scale))
+  highs = ratio(first.high.value(), scale).times(ratio(second.high.value(), scale))
+  exact.product_keeps_order(ratio(first.low.value(), scale), x, ratio(second.low.value(), scale), y)
+  exact.product_keeps_order(
+    x,
+    ratio(first.high.value(), scale),
+    y,
+    ratio(second.high.value(), scale),
+  )
+  exact.order_is_transitive(ratio(product.low.value(), scale), lows, x.times(y))
+  exact.order_is_transitive(x.times(y), highs, ratio(product.high.value(), scale))
+}

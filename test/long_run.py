@@ -1,0 +1,28 @@
+#!/usr/bin/env python3
+"""Compiles two million steps with 64 fraction bits, with powers far too long to work out each time."""
+import os
+import subprocess
+from pathlib import Path
+
+Path("in").write_text("""
+format UQ1.64
+peak 1
+steps 2000000
+warmup steps=500000 from=0 to=1
+step-decay steps=1000000 from=1 factor=0.99999 every=1
+polynomial-decay steps=500000 from=1/3 to=0 power=1000
+""")
+command = [os.environ["PROGRAM"], "in", "--table", "bin", "--listing", "hex"]
+report = subprocess.run(command, check=True, capture_output=True, text=True).stdout
+assert "peak entry 0x10000000000000000 = 1, first at step 500000\n" in report, report
+assert "phase 3 begins at step 1500000:" in report, report
+
+table = Path("bin").read_bytes()
+entries = [int.from_bytes(table[at:at + 16], "little") for at in range(0, len(table), 16)]
+assert len(table) == 16 * 2_000_000
+assert entries[:500_000] == [(step << 64) // 500_000 for step in range(500_000)]
+for step in [0, 1, 120, 121, 122, 4096, 65_535, 999_999]:
+    assert entries[500_000 + step] == (99_999**step << 64) // 100_000**step, step
+for step in [0, 1, 777, 15_000, 499_999]:
+    assert entries[1_500_000 + step] == ((500_000 - step)**1000 << 64) // (3 * 500_000**1000), step
+assert Path("hex").read_text().endswith("00000000000000000  // 1999999\n")
