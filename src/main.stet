@@ -56,10 +56,17 @@ fn compile_file(file: cli.File) -> Table {
 
 // One save is inside the other, so that neither file is replaced unless both could be created.
 fn save(compiled: Table, options: Options) {
-  io.save_with(options.binary.path(), add => {
+  binary_path = options.binary.path()
+  listing_path = options.listing.path()
+  io.save_with(binary_path, add => {
     add(binary.encode(compiled))
-    io.save_with(options.listing.path(), add_line => readable.write_listing(compiled, add_line))
+    io.save_with(listing_path, add_line => readable.write_listing(compiled, add_line))
   })
+
+  // Two names can't always be matched until their file exists, as when one is a link to the other.
+  if io.is_same_file(binary_path, listing_path) {
+    fail Failure.write_failed("the listing was lost, since --table names the same file")
+  }
 }
 
 fn run(options: Options) {
@@ -69,7 +76,7 @@ fn run(options: Options) {
 
   check_files_differ(options)
   compiled = compile_file(options.schedule)
-  save(compiled, options) catch e { fail Failure.write_failed("{e}") }
+  save(compiled, options) catch io.Error(e) { fail Failure.write_failed("{e}") }
   io.write_stdout(readable.report(compiled)) catch e {
     fail Failure.write_failed("the files were saved, but the report was lost: {e}")
   }

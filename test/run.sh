@@ -32,6 +32,11 @@ for name in soft hard; do
   expect_text err 'three different files'
 done
 
+# This link leads nowhere until the table has been written.
+ln -s new dangling
+expect_exit 3 "$PROGRAM" in --table new --listing dangling
+expect_text err 'the listing was lost'
+
 expect_exit 2 "$PROGRAM" in --table bin
 expect_text err listing
 
