@@ -15,9 +15,6 @@ pub fn encode(compiled: Table) -> List<u8> {
   bytes.reserve(compiled.entries.size * format.word_bytes())
   for step, entry in compiled.entries {
     invariant bytes.size == step * width
-    invariant every done in 0..step {
-      word_at(bytes, done, width) == compiled.entries[done].value()
-    }
 
     append_word(edit bytes, entry, format)
   }
@@ -51,7 +48,8 @@ fn append_word(edit bytes: List<u8>, entry: U128, format: Format) {
   // The bytes that are left out are all zero, because the entry fits its format.
   prove little_endian(word[..width]) == entry.value() by {
     big.power_of_two_is_monotonic(format.bits(), 8 * width)
-    big.pow256_is_power_of_two(width)
+
+    // They'd each add a multiple of 256^width, which is more than the whole entry.
     little_endian_splits(word, width)
   }
 

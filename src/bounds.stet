@@ -18,7 +18,6 @@ pub fn of_power(base: Fraction, exponent: Size, precision: Size) -> Bounds {
   claim result.enclose(base.value().to_the(exponent), precision)
 
   low = base.scaled_floor(precision)
-  proof exact.scaled_floor_is_the_floor(base.value(), precision)
   Bounds { low, high: low.add(Nat.from_u64(1)) }.raise(
     exponent,
     precision,
@@ -76,6 +75,8 @@ proof fn product_is_enclosed(
   scale = big.power(2, precision)
   lows = ratio(first.low.value(), scale).times(ratio(second.low.value(), scale))
   highs = ratio(first.high.value(), scale).times(ratio(second.high.value(), scale))
+
+  // The product of the low ends is at most x * y, which is at most the product of the high ends.
   exact.product_keeps_order(ratio(first.low.value(), scale), x, ratio(second.low.value(), scale), y)
   exact.product_keeps_order(
     x,

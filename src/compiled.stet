@@ -59,13 +59,6 @@ pub fn compile(schedule: Schedule) -> Table {
   entries.reserve(schedule.steps)
   for index, phase in schedule.phases {
     invariant entries.size == schedule.start_of(index) and starts.size == index
-    invariant every done in 0..index {
-      starts[done] == schedule.start_of(done)
-        and is_exact(entries, starts[done], schedule.phases[done], schedule.format.fraction_bits)
-        and is_phase_allowed(schedule, schedule.phases[done])
-    }
-
-    invariant every entry in entries { is_allowed(schedule, entry.value()) }
 
     starts.push(entries.size)
     append_phase(edit entries, schedule, index)

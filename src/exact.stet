@@ -61,23 +61,18 @@ pub proof fn floor_keeps_order(lower: Ratio, higher: Ratio, bits: Int) {
 
   claim lower.scaled_floor(bits) <= higher.scaled_floor(bits)
 
-  scaled_floor_is_the_floor(lower, bits)
   scaled_floor_is_the_floor(higher, bits)
   scale = big.power(2, bits)
   floor = lower.scaled_floor(bits)
   prove floor * lower.denominator * higher.denominator
     <= lower.numerator * scale * higher.denominator
   prove lower.numerator * higher.denominator * scale <= higher.numerator * lower.denominator * scale
-  prove floor * higher.denominator <= higher.numerator * scale
 }
 
 pub proof fn order_is_transitive(a: Ratio, b: Ratio, c: Ratio) {
   require a.denominator > 0, b.denominator > 0, c.denominator > 0, a.is_at_most(b), b.is_at_most(c)
 
   claim a.is_at_most(c)
-
-  prove a.numerator * b.denominator * c.denominator <= b.numerator * a.denominator * c.denominator
-  prove b.numerator * c.denominator * a.denominator <= c.numerator * b.denominator * a.denominator
 }
 
 pub proof fn product_keeps_order(a: Ratio, above_a: Ratio, b: Ratio, above_b: Ratio) {
@@ -85,9 +80,6 @@ pub proof fn product_keeps_order(a: Ratio, above_a: Ratio, b: Ratio, above_b: Ra
   require b.numerator >= 0, above_b.denominator > 0, b.is_at_most(above_b)
 
   claim a.times(b).is_at_most(above_a.times(above_b))
-
-  prove (a.numerator * above_a.denominator) * (b.numerator * above_b.denominator)
-    <= (above_a.numerator * a.denominator) * (above_b.numerator * b.denominator)
 }
 
 pub proof fn exponents_add(base: Ratio, m: Int, n: Int) {

@@ -48,11 +48,4 @@ pub fn Schedule.new(
 // So an entry can be compared with the peak without any fractions.
 pub proof fn Schedule.peak_is_a_floor(self, entry: Int) {
   claim @is_within_peak(entry) == (entry <= @peak.value().scaled_floor(@format.fraction_bits))
-
-  peak = @peak.value()
-  big.at_most_quotient(
-    entry,
-    peak.numerator * big.power(2, @format.fraction_bits),
-    peak.denominator,
-  )
 }

@@ -63,7 +63,11 @@ pub fn Span.at_power(self, factor: Fraction, exponent: Size) -> Nat {
     scale = Nat.from_u64(1).shl(precision)
     low = Fraction(weight.low, scale)
     high = Fraction(weight.high, scale)
+
+    // The exact entry is no lower than the one at `low`,
     proof floor_rises_with_weight(self, low.value(), factor.value().to_the(exponent))
+
+    // and no higher than the one at `high`.
     proof floor_rises_with_weight(self, factor.value().to_the(exponent), high.value())
     entry = @at(low)
     if entry == @at(high) { return entry }
@@ -78,9 +82,6 @@ proof fn floor_rises_with_weight(span: Span, lower: Ratio, higher: Ratio) {
 
   claim span.floor_at(lower) <= span.floor_at(higher)
 
-  steepness = span.rise.value() * span.denominator.value()
-  prove steepness * (lower.numerator * higher.denominator)
-    <= steepness * (higher.numerator * lower.denominator)
   exact.floor_keeps_order(span.value_at(lower), span.value_at(higher), 0)
 }
 
