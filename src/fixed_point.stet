@@ -22,7 +22,8 @@ pub fn Format.bits(self) -> Int { @integer_bits + @fraction_bits }
 // An entry is stored in the smallest machine word that holds it, so that a table loads as an array.
 pub fn Format.word_bytes(self) -> Int {
   claim result is 1 | 2 | 4 | 8 | 16
-  claim @bits() <= 8 * result
+  claim @integer_bits + @fraction_bits <= 8 * result
+  claim result == 1 or @integer_bits + @fraction_bits > 4 * result  // Half the size would not do.
 
   match @bits() {
     1..=8 => 1
