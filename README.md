@@ -75,4 +75,4 @@ Only tested:
 - Saving the files, and refusing an output that is the schedule or the other output.
 - That no input causes a panic or a hang.
 
-test/reference.py compares all three outputs of the built program with Python's exact fractions on 400 random schedules, and test/long_run.py checks a run of two million steps.
+test/reference.py runs the built program on 800 random schedules, and compares every byte of the table, the listing, the report and any rejection with what Python's exact fractions give. test/long_run.py checks a run of two million steps.

@@ -14,8 +14,17 @@ polynomial-decay steps=500000 from=1/3 to=0 power=1000
 """)
 command = [os.environ["PROGRAM"], "in", "--table", "bin", "--listing", "hex"]
 report = subprocess.run(command, check=True, capture_output=True, text=True).stdout
-assert "peak entry 0x10000000000000000 = 1, first at step 500000\n" in report, report
-assert "phase 3 begins at step 1500000:" in report, report
+headings = {
+    0: "phase 1 begins at step 0: warmup, 500,000 steps",
+    500_000: "phase 2 begins at step 500000: step-decay, 1,000,000 steps",
+    1_500_000: "phase 3 begins at step 1500000: polynomial-decay, 500,000 steps",
+}
+assert report.splitlines() == [
+    "format UQ1.64, in 16-byte little-endian words",
+    "2,000,000 entries",
+    "peak entry 0x10000000000000000 = 1, first at step 500000",
+    *headings.values(),
+], report
 
 table = Path("bin").read_bytes()
 entries = [int.from_bytes(table[at:at + 16], "little") for at in range(0, len(table), 16)]
@@ -25,4 +34,11 @@ for step in [0, 1, 120, 121, 122, 4096, 65_535, 999_999]:
     assert entries[500_000 + step] == (99_999**step << 64) // 100_000**step, step
 for step in [0, 1, 777, 15_000, 499_999]:
     assert entries[1_500_000 + step] == ((500_000 - step)**1000 << 64) // (3 * 500_000**1000), step
-assert Path("hex").read_text().endswith("00000000000000000  // 1999999\n")
+
+with open("hex", newline="") as listing:
+    assert next(listing) == "// UQ1.64, 2,000,000 steps\n"
+    for step, entry in enumerate(entries):
+        if step in headings:
+            assert next(listing) == f"// {headings[step]}\n", step
+        assert next(listing) == f"{entry:017x}  // {step}\n", step
+    assert listing.read() == ""

@@ -1,13 +1,23 @@
 #!/usr/bin/env python3
-"""Compares the built program, $PROGRAM, with Python's exact fractions on random schedules."""
+"""Compares the built program, $PROGRAM, with Python's exact fractions on random schedules.
+
+Every byte counts: the table, the listing, the report, and the message for a rejected schedule.
+"""
 import math
 import os
 import random
 import subprocess
+from collections import namedtuple
+from decimal import Decimal, localcontext
 from fractions import Fraction
 from pathlib import Path
 
+Phase = namedtuple("Phase", "keyword parameters values")
+Outcome = namedtuple("Outcome", "exit_code stdout stderr table listing")
+OLD_TABLE, OLD_LISTING = b"old table", b"old listing"
+
 rng = random.Random(1)
+reached = set()  # The cases that the random schedules have covered.
 
 
 def constant(below):
@@ -15,15 +25,18 @@ def constant(below):
     digits = rng.choice([1, 1, 2, 4, 19, 45])
     numerator = rng.randrange(below * 10**digits)
     denominator = rng.choice([1, 2, 3, 64, rng.randrange(1, 10**digits)])
+    written = str(numerator)
+    point = rng.randint(0, len(written))
     return rng.choice([
+        f"{numerator // 10**digits}",
         f"{numerator}e-{digits}",
         f"{numerator // 10**digits}.{numerator % 10**digits:0{digits}}",
+        f"{written[:point]}.{written[point:]}{rng.choice('eE')}{len(written) - point - digits:+}",
         f"{rng.randint(0, below * denominator)}/{denominator}",
     ])
 
 
 def random_phase(below):
-    """Returns a phase's keyword, its parameters, and its exact value at each step."""
     n = rng.choice([1, 2, 4, 16, rng.randint(1, 400)])
     low, high = sorted([constant(below), constant(below)], key=Fraction)
     factor, rate = constant(1), constant(5)
@@ -38,52 +51,115 @@ def random_phase(below):
          lambda t: a + (b - a) * (1 - Fraction(t, n)) ** power),
         ("inverse-time-decay", f"from={high} rate={rate}", lambda t: b / (1 + Fraction(rate) * t)),
     ])
-    return keyword, f"steps={n} {parameters}", [value(t) for t in range(n)]
+
+    # Lengths are printed with commas. Python is too slow for this many steps of a power.
+    if keyword in ["warmup", "constant", "inverse-time-decay"] and rng.random() < 0.1:
+        n += 1000
+
+    words = [f"steps={n}", *parameters.split()]
+    rng.shuffle(words)
+    return Phase(keyword, " ".join(words), [value(t) for t in range(n)])
+
+
+def counted(count, singular, plural):
+    return f"{count:,} {singular if count == 1 else plural}"
+
+
+def exact_decimal(entry, scale):
+    with localcontext(prec=200):
+        return f"{(Decimal(entry) / scale).normalize():f}"
+
+
+def expected_outcome(integer_bits, fraction_bits, peak, phases):
+    name = f"UQ{integer_bits}.{fraction_bits}"
+    bits, scale = integer_bits + fraction_bits, 2**fraction_bits
+    hex_digits = (bits + 3) // 4
+    entries, headings, listed = [], [], []
+    for number, (keyword, _, values) in enumerate(phases, 1):
+        length = counted(len(values), "step", "steps")
+        headings.append(f"phase {number} begins at step {len(entries)}: {keyword}, {length}")
+        listed.append(f"// {headings[-1]}")
+        for step_in_phase, value in enumerate(values):
+            entry, step = math.floor(value * scale), len(entries)
+            if entry >= 2**bits or Fraction(entry, scale) > peak:
+                problem = "exceeds the declared peak"
+                if entry >= 2**bits:
+                    problem = f"overflows {name}, which holds values below 2^{integer_bits}"
+                which, where = "later" if number > 1 else "first", "inside" if step_in_phase else "at"
+                reached.add(f"{problem.split()[0]} {where} a {which} phase")
+                message = f"schedtab: in: step {step}, in phase {number} ({keyword}), {problem}\n"
+                return Outcome(1, b"", message.encode(), OLD_TABLE, OLD_LISTING)
+            entries.append(entry)
+            listed.append(f"{entry:0{hex_digits}x}  // {step}")
+
+    width = next(size for size in [1, 2, 4, 8, 16] if bits <= 8 * size)
+    top = max(entries)
+    report = [
+        f"format {name}, in {width}-byte little-endian words",
+        counted(len(entries), "entry", "entries"),
+        f"peak entry 0x{top:0{hex_digits}x} = {exact_decimal(top, scale)}, first at step {entries.index(top)}",
+        *headings,
+    ]
+    listing = [f"// {name}, {counted(len(entries), 'step', 'steps')}", *listed]
+    reached.update(case for case, holds in {
+        f"{width}-byte words": True,
+        "no fraction bits": fraction_bits == 0 and top > 0,
+        "no integer bits": integer_bits == 0 and top > 0,
+        "a value above 2^64": top > 2**64 * scale,
+        "an entry of 128 bits": top >= 2**127,
+        "a peak of 0": top == 0,
+        "one entry": len(entries) == 1,
+        "a long phase": any(len(phase.values) >= 1000 for phase in phases),
+    }.items() if holds)
+    table = b"".join(entry.to_bytes(width, "little") for entry in entries)
+    return Outcome(0, lines_of(report), b"", table, lines_of(listing))
+
+
+def lines_of(lines):
+    return "".join(f"{line}\n" for line in lines).encode()
+
+
+def actual_outcome(schedule):
+    Path("in").write_bytes(schedule)
+    Path("bin").write_bytes(OLD_TABLE)
+    Path("hex").write_bytes(OLD_LISTING)
+    command = [os.environ["PROGRAM"], "in", "--table", "bin", "--listing", "hex"]
+    run = subprocess.run(command, capture_output=True)
+    return Outcome(run.returncode, run.stdout, run.stderr, Path("bin").read_bytes(), Path("hex").read_bytes())
 
 
 def check_random_schedule():
-    """Returns how the schedule was expected to end."""
-    integer_bits, fraction_bits = rng.choice([0, 1, 2, 64]), rng.choice([1, 8, 15, 31, 32, 63, 64])
-    bits, scale = integer_bits + fraction_bits, 2**fraction_bits
-    below = rng.choice([1, 1, 3, 10**19])
-    phases = [random_phase(below) for _ in range(rng.randint(1, 4))]
-    values = [value for _, _, part in phases for value in part]
-    entries = [math.floor(value * scale) for value in values]
-    peak = rng.choice([max(values), max(values), constant(below)])
-    lines = [f"format UQ{integer_bits}.{fraction_bits}", f"peak {peak}", f"steps {len(entries)}"]
-    Path("in").write_text("\n".join(lines + [f"{word} {rest}" for word, rest, _ in phases]))
-    command = [os.environ["PROGRAM"], "in", "--table", "bin", "--listing", "hex"]
-    run = subprocess.run(command, capture_output=True, text=True)
+    fraction_bits = rng.choice([0, 0, 1, 8, 15, 31, 32, 63, 64, rng.randint(0, 64)])
+    fewest, most = 0 if fraction_bits else 1, 128 - fraction_bits
+    integer_bits = rng.choice([fewest, fewest, 1, 2, 64, most, rng.randint(fewest, most)])
 
-    for step, entry in enumerate(entries):
-        if entry >= 2**bits or Fraction(entry, scale) > Fraction(peak):
-            problem = "overflows" if entry >= 2**bits else "exceeds"
-            assert run.returncode == 1 and f"step {step}," in run.stderr and problem in run.stderr, run
-            return problem
+    # Constants that fill the format, or are a little too large for it, as well as usual ones.
+    below = rng.choice([1, 1, 3, 10**19, *(times << integer_bits for times in [1, 1, 2, 3])])
+    phases = [random_phase(rng.choice([1, below])) for _ in range(rng.randint(1, 4))]
+    values = [value for phase in phases for value in phase.values]
+    top, scale = math.floor(max(values) * 2**fraction_bits), 2**fraction_bits
+    just_enough, just_short = Fraction(top, scale), Fraction(max(top * 1000 - 1, 0), scale * 1000)
+    peak = rng.choice([max(values), max(values), just_enough, just_short, constant(below)])
+    schedule = lines_of([
+        f"format UQ{integer_bits}.{fraction_bits}",
+        f"peak {peak}",
+        f"steps {len(values)}",
+        *(f"{phase.keyword} {phase.parameters}" for phase in phases),
+    ])
 
-    assert run.returncode == 0, run
-    width = next(size for size in [1, 2, 4, 8, 16] if bits <= 8 * size)
-    assert Path("bin").read_bytes() == b"".join(entry.to_bytes(width, "little") for entry in entries)
-    listed = [line for line in Path("hex").read_text().splitlines() if not line.startswith("//")]
-    assert listed == [f"{entry:0{(bits + 3) // 4}x}  // {step}" for step, entry in enumerate(entries)]
-
-    report = run.stdout.splitlines()
-    _, _, peak_hex, _, peak_decimal, _, _, _, peak_step = report[2].replace(",", "").split()
-    assert int(peak_hex, 16) == Fraction(peak_decimal) * scale == max(entries), run
-    assert int(peak_step) == entries.index(max(entries)), run
-    assert len(report) == 3 + len(phases), run
-    start = 0
-    for index, (keyword, _, part) in enumerate(phases):
-        assert report[3 + index].startswith(f"phase {index + 1} begins at step {start}: {keyword},"), run
-        start += len(part)
-    return "compiles"
+    expected = expected_outcome(integer_bits, fraction_bits, Fraction(peak), phases)
+    for part, got, wanted in zip(Outcome._fields, actual_outcome(schedule), expected):
+        assert got == wanted, f"{schedule.decode()}{part} is {got!r:.600}\nand not {wanted!r:.600}"
 
 
-outcomes = set()
-for _ in range(400):
-    try:
-        outcomes.add(check_random_schedule())
-    except AssertionError:
-        print(Path("in").read_text())
-        raise
-assert outcomes == {"compiles", "overflows", "exceeds"}, outcomes
+for _ in range(800):
+    check_random_schedule()
+
+wanted_cases = {
+    *(f"{width}-byte words" for width in [1, 2, 4, 8, 16]),
+    *(f"{problem} {where} a {which} phase"
+      for problem in ["overflows", "exceeds"] for where in ["at", "inside"] for which in ["first", "later"]),
+    "no fraction bits", "no integer bits", "a value above 2^64", "an entry of 128 bits",
+    "a peak of 0", "one entry", "a long phase",
+}
+assert reached == wanted_cases, f"no schedule had {wanted_cases - reached}"
