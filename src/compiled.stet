@@ -50,10 +50,31 @@ spec fn is_phase_allowed(schedule: Schedule, phase: Phase) -> Bool {
 pub type Excess = overflows_format | exceeds_peak
 pub data Rejection { excess: Excess, phase_index: Size, step: Size }
 
+// A rejection names the first step whose entry isn't allowed, the phase that has that step, and
+// what's wrong with the entry.
+pub spec fn Rejection.is_first_fault(self, schedule: Schedule) -> Bool {
+  @phase_index < schedule.phases.size
+    and (every index in 0..@phase_index { is_phase_allowed(schedule, schedule.phases[index]) })
+    and @is_first_in_phase(schedule, schedule.phases[@phase_index], schedule.start_of(@phase_index))
+}
+
+// An entry that both overflows and exceeds the peak is said to overflow.
+spec fn Rejection.is_first_in_phase(self, schedule: Schedule, phase: Phase, start: Int) -> Bool {
+  bits = schedule.format.fraction_bits
+  entry = phase.exact_entry(@step - start, bits)
+  start <= @step < start + phase.steps
+    and (every step in 0..@step - start { is_allowed(schedule, phase.exact_entry(step, bits)) })
+    and match @excess {
+      :overflows_format => not schedule.format.holds(entry)
+      :exceeds_peak => schedule.format.holds(entry) and not schedule.is_within_peak(entry)
+    }
+}
+
 pub fn compile(schedule: Schedule) -> Table {
   // A schedule is rejected only for an entry that really overflows or exceeds the peak.
   claim succeeds == every phase in schedule.phases { is_phase_allowed(schedule, phase) }
   claim if succeeds { result.schedule == schedule }
+  claim if fails rejection { rejection.is_first_fault(schedule) }
 
   var entries = List<U128>(), starts = List<Size>()
   entries.reserve(schedule.steps)
@@ -76,6 +97,11 @@ fn append_phase(edit entries: List<U128>, schedule: Schedule, phase_index: Size)
       and entries[..start] == old entries
       and is_exact(entries, start, schedule.phases[phase_index], schedule.format.fraction_bits)
       and every step in start..entries.size { is_allowed(schedule, entries[step].value()) }
+  }
+
+  claim if fails rejection {
+    rejection.phase_index == phase_index
+      and rejection.is_first_in_phase(schedule, schedule.phases[phase_index], start)
   }
 
   format = schedule.format

@@ -52,3 +52,19 @@ test "a warmup that's finer than the format stalls, and never steps back" {
   compiled = compile(Schedule(format, sixteenths(4), 7, [warmup]))
   expect compiled.entries.map(entry => entry.low) == [1, 1, 1, 2, 2, 3, 3]
 }
+
+test "a rejection names the first step that's at fault, even if a later one is worse" {
+  // The warmup's entries are 0, 4, 8, 12, 16 and 20, and the format holds up to 15.
+  phases: List<Phase> = [
+    Phase(:constant(sixteenths(1)), 2),
+    Phase(:warmup(sixteenths(0), sixteenths(24)), 6),
+    Phase(:constant(sixteenths(99)), 1),
+  ]
+  (peak, expected) = each(
+    (sixteenths(0), Rejection { excess: :exceeds_peak, phase_index: 0, step: 0 }),
+    (sixteenths(8), Rejection { excess: :exceeds_peak, phase_index: 1, step: 5 }),
+    (sixteenths(12), Rejection { excess: :overflows_format, phase_index: 1, step: 6 }),
+    (sixteenths(99), Rejection { excess: :overflows_format, phase_index: 1, step: 6 }),
+  )
+  expect compile(Schedule(format, peak, 9, phases)) fails rejection and rejection == expected
+}
