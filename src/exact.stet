@@ -1,7 +1,7 @@
 // Rational arithmetic for claims. It has no limit on size, and none of it is built.
 import big
 
-// This isn't reduced to lowest terms, so compare two of them with `is_at_most`.
+// This isn't reduced to lowest terms, so compare two with `is_same_number` or `is_at_most`.
 pub spec data Ratio { numerator: Int, denominator: Int }
 
 pub spec fn ratio(numerator: Int, denominator: Int) -> Ratio { Ratio { numerator, denominator } }
@@ -28,6 +28,20 @@ pub spec fn Ratio.over(self, other: Ratio) -> Ratio {
 
 pub spec fn Ratio.to_the(self, exponent: Int) -> Ratio {
   ratio(big.power(@numerator, exponent), big.power(@denominator, exponent))
+}
+
+pub spec fn Ratio.times_ten_to_the(self, exponent: Int) -> Ratio {
+  if exponent >= 0 {
+    @times(whole(big.power(10, exponent)))
+  } else {
+    @over(whole(big.power(10, -exponent)))
+  }
+}
+
+pub spec fn Ratio.is_same_number(self, other: Ratio) -> Bool {
+  @denominator > 0
+    and other.denominator > 0
+    and @numerator * other.denominator == other.numerator * @denominator
 }
 
 // Both denominators have to be positive.

@@ -2,6 +2,7 @@
 import big { Nat }
 import system
 import ./exact { Ratio, ratio }
+import ./notation { read_constant, read_decimal, read_scientific, read_whole }
 
 pub type Fraction { pub readonly numerator: Nat, pub readonly denominator: Nat }
   claim @denominator.value() > 0
@@ -47,23 +48,67 @@ pub fn quotient(dividend: Nat, divisor: Nat) -> Nat {
 
 // Reads a constant that's written as 3, 1/3, 0.001 or 2.5e-4.
 pub fn Fraction.parse(text: Str) -> Fraction? {
-  (above, some(below)) = text.cut('/') else return parse_scientific(text.lower_ascii())
+  // Every constant is read as exactly the number that it spells, and nothing else is accepted.
+  claim is_reading(result, read_constant(text))
+
+  (above, some(below)) = text.cut('/') else return parse_scientific(text)
   denominator = try parse_digits(below)
   if denominator.is_zero() { return none }
   Fraction(try parse_digits(above), denominator)
 }
 
-fn parse_scientific(text: Str) -> Fraction? {
-  (mantissa, exponent_text) = text.cut('e')
-  exponent = if exponent_text is some(written) { try written.to_int() } else { 0 }
-  if not (-max_exponent <= exponent <= max_exponent) { return none }
+spec fn is_reading(parsed: Fraction?, written: Ratio?) -> Bool {
+  fraction = parsed else return written is none
+  written is some(number) and fraction.value().is_same_number(number)
+}
 
-  (units, after_point) = mantissa.cut('.')
+fn parse_scientific(text: Str) -> Fraction? {
+  claim is_reading(result, read_scientific(text))
+
+  mark = text.bytes.find_where(c => c is 'e' | 'E') else return parse_decimal(text, 0)
+  exponent = try text[mark + 1..].to_int()
+  if not (-max_exponent <= exponent <= max_exponent) { return none }
+  parse_decimal(text[..mark], exponent)
+}
+
+// Returns the number times ten to the power `exponent`.
+fn parse_decimal(text: Str, exponent: Int) -> Fraction? {
+  require -max_exponent <= exponent <= max_exponent
+  claim is_reading(result, read_decimal(text).map(number => number.times_ten_to_the(exponent)))
+
+  (units, after_point) = text.cut('.')
   decimals = after_point else ""
   digits = try parse_digits("{units}{decimals}")
+  proof notation.digits_join(units, decimals, 10)
   ten = Nat.from_u64(10)
   shift = exponent - decimals.size
+  proof point_moves(digits.value(), decimals.size, exponent)
   Fraction(digits.mul(ten.pow(max(shift, 0))), ten.pow(max(-shift, 0)))
 }
 
-fn parse_digits(text: Str) -> Nat? { Nat.parse_decimal(text, system.no_limit) }
+fn parse_digits(text: Str) -> Nat? {
+  claim if result is some(number) {
+    read_whole(text) == number.value()
+  } else {
+    read_whole(text) is none
+  }
+
+  Nat.parse_decimal(text, system.no_limit)
+}
+
+proof fn point_moves(digits: Int, places: Int, exponent: Int) {
+  require places >= 0
+
+  spec shift = exponent - places
+
+  claim ratio(digits * big.power(10, max(shift, 0)), big.power(10, max(-shift, 0)))
+    .is_same_number(ratio(digits, big.power(10, places)).times_ten_to_the(exponent))
+
+  if exponent < 0 {
+    big.exponents_add(10, places, -exponent)
+  } else if shift >= 0 {
+    big.exponents_add(10, shift, places)
+  } else {
+    big.exponents_add(10, exponent, -shift)
+  }
+}

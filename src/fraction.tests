@@ -26,10 +26,17 @@ test "any fraction reads back" (numerator: u64, denominator: u64) {
   }
 }
 
+test "a constant may have more digits than `big` reads by default" {
+  expect reads_as("0.5{"0".repeat(6000)}", 1, 2)
+  expect reads_as("0.{"0".repeat(6000)}25e6001", 5, 2)
+}
+
 test "what isn't a constant is refused" {
   text =
     each("", ".", "-1", "+1", "1/", "/2", "1/2/3", "0.5/2", "1.2.3", "e3", "1e", "1e1.5", "nan")
   expect Fraction.parse(text) is none
+  expect Fraction.parse(each("1e2E3", "1E2e3", "1e2/3", "1/2e3", ".e1", "1_000", "٣", "é1e1"))
+    is none
 }
 
 test "an exponent has at most four digits" {
