@@ -1,6 +1,7 @@
 // Unsigned fixed-point formats. UQ2.30 has 2 integer bits and 30 fraction bits.
 import big { Nat }
 import u128 { U128 }
+import ./notation { hex_digits }
 
 pub type IntegerBits = Int where 0 <= it <= 128
 pub type FractionBits = Int where 0 <= it <= 64
@@ -52,7 +53,35 @@ pub fn Format.fit(self, entry: Nat) -> U128? {
   U128 { high: limbs[1], low: limbs[0] }
 }
 
-pub fn Format.hex(self, entry: U128) -> Text { entry.hex(@bits().ceil_div(4)) }
+// An entry is written with the fewest hex digits that hold any entry of its format.
+pub spec fn Format.hex_width(self) -> Int { (@integer_bits + @fraction_bits + 3) / 4 }
+
+pub fn Format.hex(self, entry: U128) -> Text {
+  proved require @holds(entry.value())
+  claim result == hex_digits(entry.value(), @hex_width())
+  claim value_of_digits(result, 16) == entry.value()
+
+  // U128.hex would give the same digits, but claims nothing about them.
+  width = @bits().ceil_div(4)
+  proof big.power_of_two_is_monotonic(@bits(), 4 * width)
+  if width <= 16 {
+    proof big.power_of_two_is_shift(4 * width)
+    digits = entry.low.hex(width)
+    proof notation.hex_is_unique(digits)
+    return digits
+  }
+
+  proof big.exponents_add(2, 64, 4 * (width - 16))
+  proof big.power_of_two_is_shift(64)
+  proof big.power_of_two_is_shift(4 * (width - 16))
+  high = entry.high.hex(width - 16)
+  low = entry.low.hex(16)
+  prove high.size == width - 16 and low.size == 16
+  prove big.power(16, 16) == 1 << 64
+  proof notation.digits_join(high, low, 16)
+  proof notation.hex_is_unique(high + low)
+  high + low
+}
 
 // The number that an entry stands for. It's exact, since entry / 2^n is entry * 5^n / 10^n.
 pub fn Format.decimal(self, entry: U128) -> Text {

@@ -21,3 +21,8 @@ test "an entry's decimal value is exact" {
   expect Format { integer_bits: 64, fraction_bits: 64 }.decimal(U128 { high: 2, low: 1 })
     == "2.0000000000000000000542101086242752217003726400434970855712890625"
 }
+
+test "an entry's hex digits are as many as its format needs" (format: Format, high: u64, low: u64) {
+  entry = U128 { high, low }.shr(128 - format.bits())
+  expect format.hex(entry) == entry.hex(format.bits().ceil_div(4))
+}

@@ -41,6 +41,36 @@ pub spec fn read_constant(text: [u8]) -> Ratio? {
   if denominator == 0 { none } else { ratio(numerator, denominator) }
 }
 
+pub spec fn is_hex(text: [u8]) -> Bool {
+  every c in text { c is '0'..='9' | 'a'..='f' }
+}
+
+// The lowest `count` hex digits of a number, in lower case.
+pub spec fn hex_digits(number: Int, count: Int) -> [u8] {
+  claim result.size == max(count, 0) and is_hex(result)
+  decreases count
+
+  if count <= 0 { return [] }
+  hex_digits(number.floor_div(16), count - 1) + ["0123456789abcdef".bytes[number.floor_mod(16)]]
+}
+
+pub proof fn hex_reads_back(number: Int, count: Int) {
+  require count >= 0, 0 <= number < big.power(16, count)
+
+  claim value_of_digits(hex_digits(number, count), 16) == number
+
+  if count > 0 { hex_reads_back(number.floor_div(16), count - 1) }
+}
+
+// Hex digits that have the right value can only be these.
+pub proof fn hex_is_unique(text: [u8]) {
+  require is_hex(text)
+
+  claim text == hex_digits(value_of_digits(text, 16), text.size)
+
+  if text.size > 0 { hex_is_unique(text[..text.size - 1]) }
+}
+
 pub proof fn digits_join(first: [u8], second: [u8], radix: Int) {
   claim value_of_digits(first + second, radix)
     == value_of_digits(first, radix) * big.power(radix, second.size)
