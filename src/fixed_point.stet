@@ -1,7 +1,8 @@
 // Unsigned fixed-point formats. UQ2.30 has 2 integer bits and 30 fraction bits.
 import big { Nat }
 import u128 { U128 }
-import ./notation { hex_digits }
+import ./exact { ratio }
+import ./notation { hex_digits, is_digits, read_decimal }
 
 pub type IntegerBits = Int where 0 <= it <= 128
 pub type FractionBits = Int where 0 <= it <= 64
@@ -85,9 +86,67 @@ pub fn Format.hex(self, entry: U128) -> Text {
 
 // The number that an entry stands for. It's exact, since entry / 2^n is entry * 5^n / 10^n.
 pub fn Format.decimal(self, entry: U128) -> Text {
+  claim @is_decimal_for(result, entry.value())
+
   scaled = Nat.from_limbs([entry.low, entry.high]).mul(Nat.from_u64(5).pow(@fraction_bits))
-  digits = scaled.decimal().pad_start(@fraction_bits + 1, '0')
-  if @fraction_bits == 0 { return digits }
-  point = digits.size - @fraction_bits
-  "{digits[..point]}.{digits[point..]}".without_trailing_zeros()
+  prove scaled.value() == entry.value() * big.power(5, @fraction_bits)
+  proof tens_are_twos_and_fives(@fraction_bits)
+  with_point(scaled, @fraction_bits)
+}
+
+pub spec fn Format.is_decimal_for(self, text: [u8], entry: Int) -> Bool {
+  read_decimal(text) is some(number)
+    and number.is_same_number(ratio(entry, big.power(2, @fraction_bits)))
+}
+
+// Writes number / 10^places, with no zeros at the end of its decimals.
+fn with_point(number: Nat, places: FractionBits) -> Text {
+  claim read_decimal(result) is some(written)
+    and written.is_same_number(ratio(number.value(), big.power(10, places)))
+
+  digits = number.decimal().pad_start(places + 1, '0')
+  proof padding_keeps_value(number.value(), places + 1)
+  point = digits.size - places
+  units = digits[..point]
+  decimals = digits[point..].trim_end_chars("0")
+  proof trimming_keeps_value(units, decimals, digits[point + decimals.size..])
+  prove digits == units + decimals + digits[point + decimals.size..]
+  proof cut_join(units, '.', decimals)
+  if decimals.is_empty() { units } else { "{units}.{decimals}" }
+}
+
+proof fn tens_are_twos_and_fives(exponent: Int) {
+  claim big.power(10, exponent) == big.power(2, exponent) * big.power(5, exponent)
+}
+
+proof fn padding_keeps_value(number: Int, width: Int) {
+  require number >= 0
+
+  spec padded = decimal(number).pad_start(width, '0')
+
+  claim is_digits(padded) and value_of_digits(padded, 10) == number
+
+  zeros = repeated_byte('0', width - decimal(number).char_count())
+  decimal_back(number)
+  notation.zeros_are_worth_nothing(zeros)
+  notation.digits_join(zeros, decimal(number), 10)
+}
+
+proof fn trimming_keeps_value(units: [u8], decimals: [u8], zeros: [u8]) {
+  require every c in zeros { c == '0' }
+
+  spec scale = big.power(10, decimals.size)
+
+  claim ratio(value_of_digits(units, 10) * scale + value_of_digits(decimals, 10), scale)
+    .is_same_number(
+      ratio(
+        value_of_digits(units + decimals + zeros, 10),
+        big.power(10, decimals.size + zeros.size),
+      )
+    )
+
+  notation.zeros_are_worth_nothing(zeros)
+  notation.digits_join(units, decimals, 10)
+  notation.digits_join(units + decimals, zeros, 10)
+  big.exponents_add(10, decimals.size, zeros.size)
 }

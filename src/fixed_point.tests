@@ -18,6 +18,8 @@ test "an entry's decimal value is exact" {
   expect Format { integer_bits: 8, fraction_bits: 0 }.decimal(U128 { low: 100 }) == "100"
   expect Format { integer_bits: 8, fraction_bits: 4 }.decimal(U128 { low: 160 }) == "10"
   expect Format { integer_bits: 0, fraction_bits: 4 }.decimal(u128.zero) == "0"
+  expect Format { integer_bits: 128, fraction_bits: 0 }.decimal(u128.max_value)
+    == "340282366920938463463374607431768211455"
   expect Format { integer_bits: 64, fraction_bits: 64 }.decimal(U128 { high: 2, low: 1 })
     == "2.0000000000000000000542101086242752217003726400434970855712890625"
 }

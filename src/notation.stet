@@ -78,3 +78,9 @@ pub proof fn digits_join(first: [u8], second: [u8], radix: Int) {
 
   if second.size > 0 { digits_join(first, second[..second.size - 1], radix) }
 }
+
+pub proof fn zeros_are_worth_nothing(text: [u8]) {
+  require every c in text { c == '0' }
+
+  claim value_of_digits(text, 10) == 0
+}
