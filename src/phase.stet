@@ -21,7 +21,20 @@ pub table PieceKind  | keyword: Str {
   inverse_time_decay | "inverse-time-decay"
 }
 
+// The word that a schedule has for this piece.
+pub spec fn Piece.keyword(self) -> [u8] {
+  match self {
+    :warmup(_, _) => "warmup"
+    :constant(_) => "constant"
+    :step_decay(_, _, _) => "step-decay"
+    :polynomial_decay(_, _, _) => "polynomial-decay"
+    :inverse_time_decay(_, _) => "inverse-time-decay"
+  }
+}
+
 pub fn Piece.kind(self) -> PieceKind {
+  claim result.keyword == @keyword()
+
   match self {
     :warmup(_, _) => :warmup
     :constant(_) => :constant

@@ -1,6 +1,7 @@
 // What people read: a table's hex listing and report, or why there's no table.
 import ./compiled { Rejection, Table }
 import ./schedule { Schedule }
+import ./wording { phase_heading, phase_headings, rejection_text, report_text }
 
 // Passes the listing to `add`, a line at a time. All but the entries is in // comments.
 pub fn write_listing<E>(compiled: Table, add: fn([u8]) fails E) {
@@ -16,23 +17,44 @@ pub fn write_listing<E>(compiled: Table, add: fn([u8]) fails E) {
 }
 
 pub fn report(compiled: Table) -> Text {
+  // `peak_step` claims to find the first largest entry, and `decimal` to write its exact value.
+  spec largest = compiled.entries[compiled.peak_step()]
+  claim result == report_text(
+    compiled.schedule,
+    largest.value(),
+    compiled.schedule.format.decimal(largest),
+    compiled.peak_step(),
+  )
+
   format = compiled.schedule.format
   peak_step = compiled.peak_step()
   peak = compiled.entries[peak_step]
   var text = "format {format.name()}, in {format.word_bytes()}-byte little-endian words\n"
   text.add("{compiled.entries.size.with_noun("entry", "entries")}\n")
   text.add("peak entry 0x{format.hex(peak)} = {format.decimal(peak)}, first at step {peak_step}\n")
-  for index in 0..compiled.starts.size { text.add("{describe_phase(compiled, index)}\n") }
+  spec summary = text
+  prove summary + phase_headings(compiled.schedule, compiled.starts.size)
+    == report_text(compiled.schedule, peak.value(), format.decimal(peak), peak_step)
+  for index in 0..compiled.starts.size {
+    invariant text == summary + phase_headings(compiled.schedule, index)
+
+    text.add("{describe_phase(compiled, index)}\n")
+  }
+
   text
 }
 
 fn describe_phase(compiled: Table, index: Size) -> Text {
+  claim result == phase_heading(compiled.schedule, index)
+
   phase = compiled.schedule.phases[index]
   length = phase.steps.with_noun("step", "steps")
   "phase {index + 1} begins at step {compiled.starts[index]}: {phase.piece.kind().keyword}, {length}"
 }
 
 pub fn explain(rejection: Rejection, schedule: Schedule) -> Text {
+  claim result == rejection_text(rejection, schedule)
+
   format = schedule.format
   problem: Text = match rejection.excess {
     :overflows_format =>

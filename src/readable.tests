@@ -36,3 +36,16 @@ test "the report gives the largest entry, not the declared peak, and where each 
 
     """
 }
+
+test "the report counts one entry, and thousands with commas" {
+  (steps, entries, length) = each((1, "1 entry", "1 step"), (1000, "1,000 entries", "1,000 steps"))
+  schedule =
+    parser.parse("format UQ128.0\npeak 1e39\nsteps {steps}\nconstant steps={steps} value=1e38")
+  expect report(compile(schedule)) == """
+    format UQ128.0, in 16-byte little-endian words
+    {entries}
+    peak entry 0x4b3b4ca85a86c47a098a224000000000 = 1{"0".repeat(38)}, first at step 0
+    phase 1 begins at step 0: constant, {length}
+
+    """
+}
