@@ -1,20 +1,36 @@
 // What people read: a table's hex listing and report, or why there's no table.
 import ./compiled { Rejection, Table }
 import ./schedule { Schedule }
-import ./wording { phase_heading, phase_headings, rejection_text, report_text }
+import ./wording { listing_lines, phase_heading, phase_headings, rejection_text, report_text }
 
 // Passes the listing to `add`, a line at a time. All but the entries is in // comments.
 pub fn write_listing<E>(compiled: Table, add: fn([u8]) fails E) {
+  // It passes on each of the listing's lines once, in order, unless `add` fails.
+  spec lines = listing_lines(compiled)
+  claim before add_line(text, _) {
+    lines.get(add_line.calls.size) is some(line) and text == line + "\n"
+  }
+
+  claim if succeeds { add_line.calls.size == lines.size and add_line never failed }
+
   format = compiled.schedule.format
-  add("// {format.name()}, {compiled.entries.size.with_noun("step", "steps")}\n")
+  add_line("// {format.name()}, {compiled.entries.size.with_noun("step", "steps")}\n", add)
   for index, phase in compiled.schedule.phases {
-    add("// {describe_phase(compiled, index)}\n")
+    invariant add_line.calls.size == 1 + index + compiled.schedule.start_of(index)
+
+    proof wording.phase_is_listed(compiled, index, compiled.schedule.phases.size)
+    add_line("// {describe_phase(compiled, index)}\n", add)
     start = compiled.starts[index]
     for step in start..start + phase.steps {
-      add("{format.hex(compiled.entries[step])}  // {step}\n")
+      invariant add_line.calls.size == 2 + index + step
+
+      add_line("{format.hex(compiled.entries[step])}  // {step}\n", add)
     }
   }
 }
+
+// A claim can't see the calls of a parameter, so every line has to go through here.
+fn add_line<E>(text: Str, add: fn([u8]) fails E) { add(text) }
 
 pub fn report(compiled: Table) -> Text {
   // `peak_step` claims to find the first largest entry, and `decimal` to write its exact value.

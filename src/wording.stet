@@ -1,9 +1,36 @@
-// What the report and a rejection have to say, byte for byte. The numbers here come from the
-// schedule, so the claims in readable.stet hold what's printed to what its author specified.
-import ./compiled { Rejection }
+// What the listing, the report and a rejection have to say, byte for byte. The phases here are the
+// schedule's, so the claims in readable.stet hold what's printed to what its author specified.
+import ./compiled { Rejection, Table }
 import ./fixed_point { Format }
 import ./notation { hex_digits }
 import ./schedule { Schedule }
+
+// The listing's lines, without their line breaks.
+pub spec fn listing_lines(compiled: Table) -> [[u8]] {
+  lines_before_phase(compiled, compiled.schedule.phases.size)
+}
+
+pub spec fn lines_before_phase(compiled: Table, index: Int) -> [[u8]] {
+  require 0 <= index <= compiled.schedule.phases.size
+  claim result.size == 1 + index + compiled.schedule.start_of(index)
+  claim result[0] == listing_title(compiled.schedule)
+
+  schedule = compiled.schedule
+  if index == 0 { return [listing_title(schedule)] }
+  steps = range_list(schedule.start_of(index - 1), schedule.start_of(index))
+  lines_before_phase(compiled, index - 1)
+    + ["// " + phase_heading(schedule, index - 1)]
+    + steps.map(step => entry_line(compiled, step))
+}
+
+pub spec fn listing_title(schedule: Schedule) -> [u8] {
+  "// " + format_name(schedule.format) + ", " + counted(schedule.steps, "step", "steps")
+}
+
+pub spec fn entry_line(compiled: Table, step: Int) -> [u8] {
+  entry = compiled.entries.get(step) else return []
+  hex_digits(entry.value(), compiled.schedule.format.hex_width()) + "  // {step}"
+}
 
 pub spec fn report_text(schedule: Schedule, peak: Int, peak_decimal: [u8], peak_step: Int) -> [u8] {
   format = schedule.format
@@ -49,4 +76,19 @@ spec fn format_name(format: Format) -> [u8] { "UQ{format.integer_bits}.{format.f
 
 spec fn counted(count: Int, singular: [u8], plural: [u8]) -> [u8] {
   decimal_with_commas(count) + " " + if count == 1 { singular } else { plural }
+}
+
+// Where each line is in the listing, for the proof of `write_listing`.
+pub proof fn phase_is_listed(compiled: Table, index: Int, count: Int) {
+  require 0 <= index < count <= compiled.schedule.phases.size
+
+  spec schedule = compiled.schedule
+  spec lines = lines_before_phase(compiled, count)
+
+  claim lines.get(1 + index + schedule.start_of(index)) == "// " + phase_heading(schedule, index)
+  claim every step in schedule.start_of(index)..schedule.start_of(index + 1) {
+    lines.get(2 + index + step) == entry_line(compiled, step)
+  }
+
+  if index < count - 1 { phase_is_listed(compiled, index, count - 1) }
 }
