@@ -2,7 +2,7 @@
 import big { Nat }
 import u128 { U128 }
 import ./exact { ratio }
-import ./notation { hex_digits, is_digits, read_decimal }
+import ./notation { hex_digits, is_digits, read_decimal, read_whole }
 
 pub type IntegerBits = Int where 0 <= it <= 128
 pub type FractionBits = Int where 0 <= it <= 64
@@ -10,7 +10,16 @@ pub type FractionBits = Int where 0 <= it <= 64
 pub data Format { integer_bits: IntegerBits, fraction_bits: FractionBits }
   where 1 <= integer_bits + fraction_bits <= 128
 
+pub spec fn Format.is_spelled(self, text: [u8]) -> Bool {
+  text.starts_with("UQ")
+    and text[2..].cut('.') is (integer, some(fraction))
+    and read_whole(integer) == @integer_bits
+    and read_whole(fraction) == @fraction_bits
+}
+
 pub fn Format.parse(text: Str) -> Format? {
+  claim every format: Format { (result == some(format)) == format.is_spelled(text) }
+
   (integer, some(fraction)) = (try text.strip_prefix("UQ")).cut('.') else return none
   integer_bits = try IntegerBits.of(try integer.parse_digits(10))
   fraction_bits = try FractionBits.of(try fraction.parse_digits(10))

@@ -46,6 +46,10 @@ pub fn quotient(dividend: Nat, divisor: Nat) -> Nat {
   division.quotient
 }
 
+pub spec fn Fraction.is_spelled(self, text: [u8]) -> Bool {
+  read_constant(text) is some(number) and @value().is_same_number(number)
+}
+
 // Reads a constant that's written as 3, 1/3, 0.001 or 2.5e-4.
 pub fn Fraction.parse(text: Str) -> Fraction? {
   // Every constant is read as exactly the number that it spells, and nothing else is accepted.

@@ -1,6 +1,8 @@
 // Reads a schedule file. README.md describes what may be in one.
 import ./fixed_point { Format }
 import ./fraction { Fraction }
+import ./grammar { describes_phase, parameter }
+import ./notation { read_whole }
 import ./phase { Count, Phase, Piece, PieceKind, WrongWay }
 import ./schedule { Schedule }
 
@@ -65,6 +67,8 @@ fn missing_line(name: Str) -> Mistake {
 }
 
 fn parse_phase(keyword: Str, words: [Str]) -> Phase {
+  claim if succeeds { describes_phase(keyword, words, result) }
+
   kind = PieceKind.all.first_where(each => each.keyword == keyword) else {
     pieces = PieceKind.all.map(each => each.keyword).join(", ")
     fail BadLine { message: "`{keyword}` isn't format, peak, steps or a piece ({pieces})" }
@@ -90,8 +94,15 @@ fn parse_phase(keyword: Str, words: [Str]) -> Phase {
 }
 
 fn Parameters.parse(words: [Str]) -> Parameters {
+  claim if succeeds {
+    every name, value in result.unread { parameter(words, name) == value }
+  }
+
   var unread = Map<Text, Text>()
-  for word in words {
+  for index, word in words {
+    invariant every name, value in unread { parameter(words, name) == value }
+    invariant every earlier in words[..index] { unread.has(earlier.cut('=').0) }
+
     (name, some(value)) = word.cut('=')
       else fail BadLine { message: "expected NAME=VALUE, but found `{word}`" }
     if unread.has(name) { fail BadLine { message: "`{name}` is given twice" } }
@@ -109,11 +120,15 @@ fn Parameters.fraction(edit self, name: Str) -> Fraction { parse_fraction(name, 
 fn Parameters.count(edit self, name: Str) -> Count { parse_count(name, @text(name)) }
 
 fn parse_fraction(name: Str, text: Str) -> Fraction {
+  claim if succeeds { result.is_spelled(text) }
+
   Fraction.parse(text)
     else fail bad_value(name, "a number with no sign, such as 2, 1/3, 0.001 or 3e-4", text)
 }
 
 fn parse_count(name: Str, text: Str) -> Count {
+  claim if succeeds { read_whole(text) == result }
+
   if text.parse_digits(10) is some(number) and Count.of(number) is some(count) { return count }
   fail bad_value(name, "a whole number from 1 to 2^48", text)
 }
