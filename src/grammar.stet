@@ -2,6 +2,34 @@
 import ./fraction { Fraction }
 import ./notation { read_whole }
 import ./phase { Phase }
+import ./schedule { Schedule }
+
+// Whether a file's lines give this schedule. Each setting is on just one line, and every other line
+// that isn't blank is the next phase.
+pub spec fn describes(lines: [[u8]], schedule: Schedule) -> Bool {
+  statements = lines.map(line => words_of(line))
+  (starting_with(statements, "format") is [[_, format]] and schedule.format.is_spelled(format))
+    and (starting_with(statements, "peak") is [[_, peak]] and schedule.peak.is_spelled(peak))
+    and (starting_with(statements, "steps") is [[_, steps]] and read_whole(steps) == schedule.steps)
+    and describes_phases(statements, schedule.phases)
+}
+
+pub spec fn words_of(line: [u8]) -> [[u8]] { line.cut('#').0.word_list() }
+
+pub spec fn starting_with(statements: [[[u8]]], keyword: [u8]) -> [[[u8]]] {
+  statements.filter(words => words.first() == keyword)
+}
+
+pub spec fn describes_phases(statements: [[[u8]]], phases: [Phase]) -> Bool {
+  written = statements.filter(words => is_phase(words))
+  written.size == phases.size and every index, words in written {
+    words.size > 0 and describes_phase(words[0], words[1..], phases[index])
+  }
+}
+
+spec fn is_phase(words: [[u8]]) -> Bool {
+  words.first() is some(word) and word != "format" and word != "peak" and word != "steps"
+}
 
 // Whether a line's keyword and its NAME=VALUE words give this phase.
 pub spec fn describes_phase(keyword: [u8], words: [[u8]], phase: Phase) -> Bool {

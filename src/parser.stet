@@ -1,7 +1,9 @@
 // Reads a schedule file. README.md describes what may be in one.
 import ./fixed_point { Format }
 import ./fraction { Fraction }
-import ./grammar { describes_phase, parameter }
+import ./grammar {
+  describes, describes_phase, describes_phases, parameter, starting_with, words_of,
+}
 import ./notation { read_whole }
 import ./phase { Count, Phase, Piece, PieceKind, WrongWay }
 import ./schedule { Schedule }
@@ -23,15 +25,47 @@ type Draft {
 type Parameters { unread: Map<Text, Text> }
 
 pub fn parse(text: Str) -> Schedule {
+  // What's accepted is read as it's written. That a valid schedule is accepted is only tested.
+  claim if succeeds { describes(lines_of(text), result) }
+
+  lines = lines_of(text)
   var draft = Draft {}
-  for index, line in text.trim_prefix("\u{feff}").lines() {
+  for index, line in lines {
+    invariant draft.follows(lines[..index].map(each => words_of(each)))
+
     (content, _comment) = line.cut('#')
-    draft.add_line(content.words().list()) catch e {
-      fail Mistake { line: index + 1, message: e.message }
-    }
+    words = content.words().list()
+    prove lines[..index + 1].map(each => words_of(each))
+      == lines[..index].map(each => words_of(each)) + [words]
+    draft.add_line(words) catch e { fail Mistake { line: index + 1, message: e.message } }
   }
 
   draft.finish()
+}
+
+pub fn lines_of(text: Str) -> List<Str> { text.trim_prefix("\u{feff}").lines() }
+
+// Whether the draft has all that these statements say, and nothing else.
+spec fn Draft.follows(self, statements: [[[u8]]]) -> Bool {
+  formats = starting_with(statements, "format")
+  peaks = starting_with(statements, "peak")
+  counts = starting_with(statements, "steps")
+  (if @format is some(format) {
+    formats is [[_, text]] and format.is_spelled(text)
+  } else {
+    formats.is_empty()
+  })
+    and (if @peak is some(peak) {
+      peaks is [[_, text]] and peak.is_spelled(text)
+    } else {
+      peaks.is_empty()
+    })
+    and (if @steps is some(steps) {
+      counts is [[_, text]] and read_whole(text) == steps
+    } else {
+      counts.is_empty()
+    })
+    and describes_phases(statements, @phases)
 }
 
 fn Draft.add_line(edit self, words: [Str]) {

@@ -39,6 +39,16 @@ test "comments, blank lines, tabs, CR LF and a byte-order mark are ignored" {
     == parse("{header}constant steps=4 value=1")
 }
 
+test "a count can be as large as 2^48, and no larger" {
+  most = 1 << 48
+  schedule = parse(
+    "format UQ1.8\npeak 1\nsteps {most}\nstep-decay steps={most} from=1 factor=1 every={most}"
+  )
+  expect schedule.steps == most
+  expect complaint("polynomial-decay steps=4 from=1 to=0 power={most + 1}")
+    == "`power` has to be a whole number from 1 to 2^48, but is `281474976710657`"
+}
+
 test "a mistake in a line is explained" {
   expect complaint("peak 2") == "`peak` is given twice"
   expect complaint("steps") == "`steps` takes one value"
