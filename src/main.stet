@@ -6,6 +6,7 @@ import io
 import system
 import ./binary
 import ./compiled { Table, compile }
+import ./grammar { describes }
 import ./parser
 import ./readable
 
@@ -28,7 +29,18 @@ fn overlap(first: cli.File, second: cli.File) -> Bool {
   io.is_same_file(first.path(), second.path()) or io.is_within(first.path(), second.path())
 }
 
+spec fn were_found_apart(first: cli.File, second: cli.File) -> Bool {
+  io.is_same_file(first.path(), second.path()) returned false
+    and io.is_within(first.path(), second.path()) returned false
+}
+
 fn check_files_differ(options: Options) {
+  claim if succeeds {
+    were_found_apart(options.binary, options.schedule)
+      and were_found_apart(options.listing, options.schedule)
+      and were_found_apart(options.binary, options.listing)
+  }
+
   is_clash = (overlap(options.binary, options.schedule)
       or overlap(options.listing, options.schedule)
       or overlap(options.binary, options.listing)) catch e {
@@ -43,6 +55,13 @@ fn check_files_differ(options: Options) {
 }
 
 fn compile_file(file: cli.File) -> Table {
+  // The table is that of the schedule in this file.
+  claim if succeeds {
+    any io.read_text(path, _) returned text {
+      path == file.path() and describes(parser.lines_of(text), result.schedule)
+    }
+  }
+
   text = io.read_text(file.path()) catch e { fail Failure.cannot_start("{e}") }
   schedule = parser.parse(text) catch mistake {
     line: Text = if mistake.line is some(number) { ":{number}" } else { "" }
@@ -73,6 +92,20 @@ fn run(options: Options) {
   // Nothing is written until the files are known to differ and the whole schedule has compiled.
   claim before io.save_with(_, _, _) { check_files_differ returned _ and compile returned _ }
   claim never uses files except [files.read, io.save_with]
+
+  // Only the two outputs are written.
+  claim before io.save_with(path, _, _) {
+    path == options.binary.path() or path == options.listing.path()
+  }
+
+  // The table that's saved is the one that was compiled, and the report is about that table.
+  claim if succeeds {
+    any compile_file(file) returned compiled {
+      file == options.schedule
+        and save(compiled, options) returned _
+        and io.printed() == readable.report(compiled)
+    }
+  }
 
   check_files_differ(options)
   compiled = compile_file(options.schedule)
