@@ -100,7 +100,10 @@ test "a damaged schedule never causes a panic or a hang" (position: u16, new_byt
   index = Int(position) % bytes.size
   if new_byte is some(byte) { bytes[index] = byte } else { bytes.truncate(index) }
   _ = tasks.isolated(limits: tasks.Limits { cpu: :total(5s), memory: 1 << 28 }, () => {
-    table_bytes = binary.encode(compile(parser.parse(bytes.utf8_lossy()))) catch _ { return 0 }
-    table_bytes.size
+    schedule = parser.parse(bytes.utf8_lossy()) catch _ { return 0 }
+    compiled = compile(schedule) catch e { return readable.explain(e, schedule).size }
+    var outputs = binary.encode(compiled)
+    readable.write_listing(compiled, line => outputs.extend(line))
+    outputs.size + readable.report(compiled).size
   })
 }

@@ -24,11 +24,33 @@ expect_text out 'peak entry 0x99'
 expect_text hex '4c  // 0'
 printf '\114\231' | cmp - bin
 
+# /dev/null does without one output, and leaves the other as it would be.
+expect_exit 0 "$PROGRAM" in --table /dev/null --listing only_hex
+cmp hex only_hex
+expect_exit 0 "$PROGRAM" in --table only_bin --listing /dev/null
+cmp bin only_bin
+expect_exit 2 "$PROGRAM" in --table /dev/null --listing /dev/null
+
+# A table that can't fit in memory ends the run before any file is written.
+most=281474976710656
+printf 'format UQ0.8\npeak 1\nsteps %s\nconstant steps=%s value=0\n' $most $most > huge
+expect_exit 102 "$PROGRAM" huge --table bin --listing hex
+cmp hex only_hex
+cmp bin only_bin
+
+# A report that can't be printed is a failure, though both files are saved.
+expect_exit 3 sh -c '"$PROGRAM" in --table saved_bin --listing saved_hex > /dev/full'
+expect_text err 'the report was lost'
+cmp hex saved_hex
+cmp bin saved_bin
+
 # A link is another name for the schedule, so it can't be an output either.
 ln -s in soft
 ln in hard
 for name in soft hard; do
   expect_exit 2 "$PROGRAM" in --table "$name" --listing hex
+  expect_text err 'three different files'
+  expect_exit 2 "$PROGRAM" in --table bin --listing "$name"
   expect_text err 'three different files'
 done
 
