@@ -2,7 +2,7 @@
 import big { Nat }
 import u128 { U128 }
 import ./exact { ratio }
-import ./notation { hex_digits, is_digits, read_decimal, read_whole }
+import ./notation { hex_digits, is_digits, is_hex, read_decimal, read_whole }
 
 pub type IntegerBits = Int where 0 <= it <= 128
 pub type FractionBits = Int where 0 <= it <= 64
@@ -71,26 +71,29 @@ pub fn Format.hex(self, entry: U128) -> Text {
   claim result == hex_digits(entry.value(), @hex_width())
   claim value_of_digits(result, 16) == entry.value()
 
-  // U128.hex would give the same digits, but claims nothing about them.
   width = @bits().ceil_div(4)
+  digits = entry.hex(width)
   proof big.power_of_two_is_monotonic(@bits(), 4 * width)
-  if width <= 16 {
-    proof big.power_of_two_is_shift(4 * width)
-    digits = entry.low.hex(width)
-    proof notation.hex_is_unique(digits)
-    return digits
+  proof if width <= 16 {
+    big.power_of_two_is_shift(4 * width)
+  } else {
+    big.exponents_add(2, 64, 4 * (width - 16))
+    big.power_of_two_is_shift(64)
+    big.power_of_two_is_shift(4 * (width - 16))
   }
 
-  proof big.exponents_add(2, 64, 4 * (width - 16))
-  proof big.power_of_two_is_shift(64)
-  proof big.power_of_two_is_shift(4 * (width - 16))
-  high = entry.high.hex(width - 16)
-  low = entry.low.hex(16)
-  prove high.size == width - 16 and low.size == 16
   prove big.power(16, 16) == 1 << 64
-  proof notation.digits_join(high, low, 16)
-  proof notation.hex_is_unique(high + low)
-  high + low
+  prove digits.size == width
+  prove is_hex(digits)
+  prove if entry.high == 0 { value_of_digits(digits, 16) == entry.value() }
+  prove if entry.high != 0 { value_of_digits(digits, 16) == entry.value() } by {
+    prove digits[..width - 16] == entry.high.hex(width - 16)
+    prove digits[width - 16..] == entry.low.hex(16)
+    notation.digits_join(digits[..width - 16], digits[width - 16..], 16)
+  }
+
+  proof notation.hex_is_unique(digits)
+  digits
 }
 
 // The number that an entry stands for. It's exact, since entry / 2^n is entry * 5^n / 10^n.
