@@ -1,8 +1,11 @@
 // What the listing, the report and a rejection have to say, byte for byte. The phases here are the
 // schedule's, so the claims in readable.stet hold what's printed to what its author specified.
+part loading
+
+import big
 import ./compiled { Rejection, Table }
 import ./fixed_point { Format }
-import ./notation { hex_digits }
+import ./notation { hex_digits, is_hex }
 import ./schedule { Schedule }
 
 // The listing's lines, without their line breaks.
@@ -10,7 +13,7 @@ pub spec fn listing_lines(compiled: Table) -> [[u8]] {
   lines_before_phase(compiled, compiled.schedule.phases.size)
 }
 
-pub spec fn lines_before_phase(compiled: Table, index: Int) -> [[u8]] {
+spec fn lines_before_phase(compiled: Table, index: Int) -> [[u8]] {
   require 0 <= index <= compiled.schedule.phases.size
   claim result.size == 1 + index + compiled.schedule.start_of(index)
   claim result[0] == listing_title(compiled.schedule)
@@ -23,11 +26,11 @@ pub spec fn lines_before_phase(compiled: Table, index: Int) -> [[u8]] {
     + steps.map(step => entry_line(compiled, step))
 }
 
-pub spec fn listing_title(schedule: Schedule) -> [u8] {
+spec fn listing_title(schedule: Schedule) -> [u8] {
   "// " + format_name(schedule.format) + ", " + counted(schedule.steps, "step", "steps")
 }
 
-pub spec fn entry_line(compiled: Table, step: Int) -> [u8] {
+spec fn entry_line(compiled: Table, step: Int) -> [u8] {
   entry = compiled.entries.get(step) else return []
   hex_digits(entry.value(), compiled.schedule.format.hex_width()) + "  // {step}"
 }

@@ -1,9 +1,5 @@
 // A simulator that loads the listing in place of the binary table gets the same entries.
-import big
-import ./compiled { Table }
-import ./notation { hex_digits, is_hex }
-import ./schedule { Schedule }
-import ./wording { entry_line, lines_before_phase, listing_lines, listing_title, phase_heading }
+part of wording
 
 pub proof fn listing_reads_back(compiled: Table) {
   spec loaded = data_lines(file_of(listing_lines(compiled)))
