@@ -80,6 +80,8 @@ pub proof fn floor_keeps_order(lower: Ratio, higher: Ratio, bits: Int) {
   floor = lower.scaled_floor(bits)
   prove floor * lower.denominator * higher.denominator
     <= lower.numerator * scale * higher.denominator
+
+  // That's at most the same multiple of `higher`, since the two are in order.
   prove lower.numerator * higher.denominator * scale <= higher.numerator * lower.denominator * scale
 }
 

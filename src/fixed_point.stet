@@ -2,7 +2,7 @@
 import big { Nat }
 import u128 { U128 }
 import ./exact { ratio }
-import ./notation { hex_digits, is_digits, is_hex, read_decimal, read_whole }
+import ./notation { hex_digits, is_digits, read_decimal, read_whole }
 
 pub type IntegerBits = Int where 0 <= it <= 128
 pub type FractionBits = Int where 0 <= it <= 64
@@ -73,22 +73,19 @@ pub fn Format.hex(self, entry: U128) -> Text {
 
   width = @bits().ceil_div(4)
   digits = entry.hex(width)
-  proof big.power_of_two_is_monotonic(@bits(), 4 * width)
+
+  // The entry fits its format, so it needs no more digits than that.
   proof if width <= 16 {
     big.power_of_two_is_shift(4 * width)
   } else {
     big.exponents_add(2, 64, 4 * (width - 16))
-    big.power_of_two_is_shift(64)
     big.power_of_two_is_shift(4 * (width - 16))
   }
 
-  prove big.power(16, 16) == 1 << 64
   prove digits.size == width
-  prove is_hex(digits)
-  prove if entry.high == 0 { value_of_digits(digits, 16) == entry.value() }
+
+  // The last 16 digits are the low half's, and the rest are the high half's.
   prove if entry.high != 0 { value_of_digits(digits, 16) == entry.value() } by {
-    prove digits[..width - 16] == entry.high.hex(width - 16)
-    prove digits[width - 16..] == entry.low.hex(16)
     notation.digits_join(digits[..width - 16], digits[width - 16..], 16)
   }
 
@@ -139,7 +136,6 @@ proof fn padding_keeps_value(number: Int, width: Int) {
   claim is_digits(padded) and value_of_digits(padded, 10) == number
 
   zeros = repeated_byte('0', width - decimal(number).char_count())
-  decimal_back(number)
   notation.zeros_are_worth_nothing(zeros)
   notation.digits_join(zeros, decimal(number), 10)
 }
@@ -159,6 +155,5 @@ proof fn trimming_keeps_value(units: [u8], decimals: [u8], zeros: [u8]) {
 
   notation.zeros_are_worth_nothing(zeros)
   notation.digits_join(units, decimals, 10)
-  notation.digits_join(units + decimals, zeros, 10)
   big.exponents_add(10, decimals.size, zeros.size)
 }

@@ -108,6 +108,7 @@ proof fn point_moves(digits: Int, places: Int, exponent: Int) {
   claim ratio(digits * big.power(10, max(shift, 0)), big.power(10, max(-shift, 0)))
     .is_same_number(ratio(digits, big.power(10, places)).times_ten_to_the(exponent))
 
+  // In each case, one of the three powers of ten is the product of the other two.
   if exponent < 0 {
     big.exponents_add(10, places, -exponent)
   } else if shift >= 0 {

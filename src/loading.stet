@@ -10,6 +10,8 @@ pub proof fn listing_reads_back(compiled: Table) {
 
   only_entries_are_data(compiled, compiled.schedule.phases.size)
   file_splits_into_lines(listing_lines(compiled))
+
+  // So what's loaded is just the entries' lines, in order.
   prove loaded == range_list(0, compiled.schedule.steps).map(step => entry_line(compiled, step))
   prove every step in 0..compiled.entries.size {
     reads_as_entry(compiled, step, entry_line(compiled, step))
@@ -51,11 +53,7 @@ proof fn line_reads_back(compiled: Table, step: Int) {
 proof fn hex_digit_is_four_bits(count: Int) {
   claim big.power(16, count) == big.power(2, 4 * count)
 
-  if count > 0 {
-    hex_digit_is_four_bits(count - 1)
-    big.exponents_add(2, 4, 4 * (count - 1))
-    big.power_of_two_is_shift(4)
-  }
+  if count > 0 { hex_digit_is_four_bits(count - 1) }
 }
 
 proof fn comments_are_one_line(schedule: Schedule, index: Int) {
@@ -97,6 +95,5 @@ proof fn file_splits_into_lines(lines: [[u8]]) {
   if lines.size > 0 {
     file_splits_into_lines(lines[1..])
     prove file_of(lines) == lines[0] + ['\n'] + file_of(lines[1..])
-    parts_join(lines[0], '\n', file_of(lines[1..]))
   }
 }

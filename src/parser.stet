@@ -134,7 +134,6 @@ fn Parameters.parse(words: [Str]) -> Parameters {
 
   var unread = Map<Text, Text>()
   for index, word in words {
-    invariant every name, value in unread { parameter(words, name) == value }
     invariant every earlier in words[..index] { unread.has(earlier.cut('=').0) }
 
     (name, some(value)) = word.cut('=')
