@@ -90,7 +90,10 @@ fn save(compiled: Table, options: Options) {
 
 fn run(options: Options) {
   // Nothing is written until the files are known to differ and the whole schedule has compiled.
-  claim before io.save_with(_, _, _) { check_files_differ returned _ and compile returned _ }
+  claim before io.save_with(_, _, _) {
+    check_files_differ(options) returned _ and compile returned _
+  }
+
   claim never uses files except [files.read, io.save_with]
 
   // Only the two outputs are written.
@@ -98,7 +101,7 @@ fn run(options: Options) {
     path == options.binary.path() or path == options.listing.path()
   }
 
-  // The table that's saved is the one that was compiled, and the report is about that table.
+  // `save` is given the table that was compiled, and the report is about that table.
   claim if succeeds {
     any compile_file(file) returned compiled {
       file == options.schedule
