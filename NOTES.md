@@ -16,9 +16,10 @@
 
 ## Other rules
 - Overflow and the peak are judged on entries. So a value that's a little above the peak passes if its floor isn't, and the peak itself needn't fit the format or be reached.
+- An entry that both overflows and exceeds the peak is reported as an overflow.
 - Phases may come in any order, and one needn't start at the value where the last ended.
 - Every parameter of a piece is required, and an unknown or repeated one is rejected.
 - `steps`, `every` and `power` are at most 2^48. A table that doesn't fit in memory ends the run before any file is written.
 - The exponent in `3e-4` is from -9999 to 9999. A constant may have any number of digits.
-- An output is a regular file, or /dev/null to do without it.
+- An output is a regular file, or /dev/null to do without it. They can't both be /dev/null, since they'd be the same file.
 - Each output is replaced whole, the listing first. A crash or a failing disk between the two can leave a new listing beside the old table, so after a failed run, run it again.

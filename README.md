@@ -60,19 +60,34 @@ A million steps take about 0.3 seconds, or up to about 3 with large powers, such
 
 ## What's proved, and what's tested
 
-Proved, for every schedule once it has been parsed:
+### Proved
+
+**Reading the schedule**
+- A schedule that's accepted has just the format, peak, step count and phases that its lines give, in order, and each parameter has the value that's written for it. src/grammar.stet says what the lines mean.
+- Every constant is read as exactly the number that it spells, and is refused only if it isn't one. src/notation.stet says how numbers are written.
+
+**The entries**
 - Every entry is the floor of the formula above, times 2^n. The formulas are stated in `Phase.exact_value`, in src/phase.stet.
 - No entry in a warmup is lower than the one before it.
 - No entry overflows the format or exceeds the declared peak. Each is checked as it's compiled, and compiling refuses a schedule only if one really would.
+- That refusal names the first such step, its phase and the right reason.
 - There's exactly one entry for each step, and each phase begins when the earlier ones have had all their steps.
-- The step that's picked as the peak is the first that has the largest entry.
-- The binary table's bytes are one word for each step, which reads back as that step's entry.
-- No file is written unless the whole schedule has compiled.
 
-Only tested:
-- Parsing the schedule and its constants.
-- The text of the listing, the report and the error messages, including the numbers in them.
-- Saving the files, and refusing an output that is the schedule or the other output.
+**The outputs**
+- The binary table's bytes are one word for each step, which reads back as that step's entry.
+- Apart from its comment lines, the listing has one line for each step, which reads back as that step's entry and names that step.
+- The report gives the largest entry, exactly in both hex and decimal, and the first step that has it. Its format, its counts, and each phase's start, piece and length are the schedule's, as are those in the listing's comments. src/wording.stet has the text of both.
+- A run that succeeds prints that report, for the schedule in the file that it read, and nothing else.
+- Only the two outputs are written, and not until the whole schedule has compiled and the system has said that the three files differ.
+
+### Where the proofs stop
+
+They assume the claims of Stet's own libraries, including its big integers. They don't show that a run finishes. These are only tested:
+- Splitting the schedule's text into lines.
+- That a valid schedule gets past the parser, that an unknown or repeated parameter doesn't, and the messages for such mistakes.
+- Getting the bytes into the files. The proofs end with what `binary.encode` returns and what `write_listing` passes to `add_line`. Tests show that each file holds just that, and is replaced whole.
+- Printing a refusal once it has been worded, and the exit codes.
+- That a link or another spelling is seen to be the same file. That's checked as a run starts, so a file that's moved during the run could get past it.
 - That no input causes a panic or a hang.
 
-test/reference.py runs the built program on 800 random schedules, and compares every byte of the table, the listing, the report and any rejection with what Python's exact fractions give. test/long_run.py checks a run of two million steps.
+test/reference.py runs the built program on 800 random schedules, and compares every byte of the table, the listing, the report and any rejection with what Python's exact fractions give. It fails unless they've included each word size, formats with no fraction bits or no integer bits, and entries of all 128 bits. test/long_run.py runs two million steps. It checks the report, the warmup and a sample of the decays' entries, and that the whole listing matches the table.
