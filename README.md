@@ -64,7 +64,7 @@ A million steps take about 0.3 seconds, or up to about 3 with large powers, such
 
 **Reading the schedule**
 - A schedule that's accepted has just the format, peak, step count and phases that its lines give, in order, and each parameter has the value that's written for it. src/grammar.stet says what the lines mean.
-- Every constant is read as exactly the number that it spells, and is refused only if it isn't one. src/notation.stet says how numbers are written.
+- Every constant is read as exactly the number that it spells, and is refused only if it's malformed or its exponent is outside -9999 to 9999. src/notation.stet says how numbers are written.
 
 **The entries**
 - Every entry is the floor of the formula above, times 2^n. The formulas are stated in `Phase.exact_value`, in src/phase.stet.
