@@ -24,6 +24,18 @@ expect_text out 'peak entry 0x99'
 expect_text hex '4c  // 0'
 printf '\114\231' | cmp - bin
 
+# A schedule needn't have a name on the disk. The shell's <(generate) is a pipe like the second.
+for script in \
+  'cat in | "$PROGRAM" /dev/stdin "$@"' \
+  'cat in | "$PROGRAM" /dev/fd/3 "$@" 3<&0 < /dev/null' \
+  'cp in gone && exec 3< gone && rm gone && "$PROGRAM" /dev/fd/3 "$@"'
+do
+  rm -f piped_bin piped_hex
+  expect_exit 0 sh -c "$script" sh --table piped_bin --listing piped_hex
+  cmp bin piped_bin
+  cmp hex piped_hex
+done
+
 # /dev/null does without one output, and leaves the other as it would be.
 expect_exit 0 "$PROGRAM" in --table /dev/null --listing only_hex
 cmp hex only_hex
@@ -53,6 +65,10 @@ for name in soft hard; do
   expect_exit 2 "$PROGRAM" in --table bin --listing "$name"
   expect_text err 'three different files'
 done
+
+# Nor can the file behind a descriptor.
+expect_exit 2 "$PROGRAM" /dev/fd/3 --table in --listing hex 3< in
+expect_text err 'three different files'
 
 # This link leads nowhere until the table has been written.
 ln -s new dangling
