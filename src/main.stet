@@ -24,14 +24,12 @@ Options is cli.Cli {
 // The ways that a run can fail. Each one holds the message for the user.
 type Failure = rejected(Text) | cannot_start(Text) | write_failed(Text)
 
-// Neither file has to exist yet.
-fn overlap(first: cli.File, second: cli.File) -> Bool {
-  io.is_same_file(first.path(), second.path()) or io.is_within(first.path(), second.path())
+fn is_same_file(first: cli.File, second: cli.File) -> Bool {
+  io.is_same_file(first.path(), second.path())
 }
 
 spec fn were_found_apart(first: cli.File, second: cli.File) -> Bool {
   io.is_same_file(first.path(), second.path()) returned false
-    and io.is_within(first.path(), second.path()) returned false
 }
 
 fn check_files_differ(options: Options) {
@@ -39,11 +37,15 @@ fn check_files_differ(options: Options) {
     were_found_apart(options.binary, options.schedule)
       and were_found_apart(options.listing, options.schedule)
       and were_found_apart(options.binary, options.listing)
+      and io.is_within(options.binary.path(), options.listing.path()) returned false
   }
 
-  is_clash = (overlap(options.binary, options.schedule)
-      or overlap(options.listing, options.schedule)
-      or overlap(options.binary, options.listing)) catch e {
+  // The outputs needn't exist yet, so their paths are compared too. The schedule has to exist, but
+  // may be a pipe that has no path.
+  is_clash = (is_same_file(options.binary, options.schedule)
+      or is_same_file(options.listing, options.schedule)
+      or is_same_file(options.binary, options.listing)
+      or io.is_within(options.binary.path(), options.listing.path())) catch e {
     fail Failure.cannot_start("{e}")
   }
 
