@@ -1,7 +1,7 @@
 // These tests run the real main on a simulated machine.
 import tasks
 import server/scenarios {
-  CommandResult, check_all_or_nothing, read_file, read_file_bytes, run_command,
+  CommandResult, check_all_or_nothing, main_host, read_file, read_file_bytes, run_command,
 }
 
 const command = "in --table bin --listing hex"
@@ -78,6 +78,26 @@ test "a missing schedule exits with 2" with scenarios {
 test "if either output can't be created, the other isn't replaced" with scenarios {
   outputs = each("--table no/out --listing hex", "--table bin --listing no/out")
   expect_refusal(valid, "in {outputs}", 3, "\"no/out\": no such file or folder")
+}
+
+// This table takes more room than replacing the old listing gives back.
+const wide = "format UQ64.64\npeak 1\nsteps 1\nconstant steps=1 value=1\n"
+const wide_listing = """
+  // UQ64.64, 1 step
+  // phase 1 begins at step 0: constant, 1 step
+  00000000000000010000000000000000  // 0
+
+  """
+
+fn expect_disk_full(free_bytes: Int) {
+  main_host().edit_disk(disk => { disk.free_bytes = free_bytes })
+  outcome = run_command(command)
+  expect outcome.exit_code == 3 and outcome.stderr.ends_with(": the disk is full\n")
+  expect read_file("bin") == "old table" and read_file("hex") == "old listing"
+}
+
+test "a disk with room for just the listing keeps both old outputs" with scenarios {
+  with_schedule(wide, () => expect_disk_full(wide_listing.size))
 }
 
 test "whatever fails, each output is the old one or the whole new one" with scenarios {
