@@ -1,5 +1,6 @@
 // These tests run the real main on a simulated machine.
 import tasks
+import u128 { U128 }
 import server/scenarios {
   CommandResult, check_all_or_nothing, main_host, read_file, read_file_bytes, run_command,
 }
@@ -89,15 +90,21 @@ const wide_listing = """
 
   """
 
-fn expect_disk_full(free_bytes: Int) {
-  main_host().edit_disk(disk => { disk.free_bytes = free_bytes })
-  outcome = run_command(command)
-  expect outcome.exit_code == 3 and outcome.stderr.ends_with(": the disk is full\n")
-  expect read_file("bin") == "old table" and read_file("hex") == "old listing"
-}
-
-test "a disk with room for just the listing keeps both old outputs" with scenarios {
-  with_schedule(wide, () => expect_disk_full(wide_listing.size))
+test "however little room there is, both outputs are replaced or neither is" with scenarios {
+  word = U128 { high: 1 }.le_bytes()
+  room_for_both = word.size + wide_listing.size
+  room = each(0..=room_for_both)
+  with_schedule(wide, () => {
+    main_host().edit_disk(disk => { disk.free_bytes = room })
+    outcome = run_command(command)
+    if outcome.exit_code == 0 {
+      expect read_file_bytes("bin") == word and read_file("hex") == wide_listing
+    } else {
+      expect room < room_for_both
+      expect outcome.exit_code == 3 and outcome.stderr.ends_with(": the disk is full\n")
+      expect read_file("bin") == "old table" and read_file("hex") == "old listing"
+    }
+  })
 }
 
 test "whatever fails, each output is the old one or the whole new one" with scenarios {
