@@ -22,4 +22,4 @@
 - `steps`, `every` and `power` are at most 2^48. A table that doesn't fit in memory ends the run before any file is written.
 - The exponent in `3e-4` is from -9999 to 9999. A constant may have any number of digits.
 - An output is a regular file, or /dev/null to do without it. They can't both be /dev/null, since they'd be the same file.
-- Each output is replaced whole, the listing first. A crash or a failing disk between the two can leave a new listing beside the old table, so after a failed run, run it again.
+- Each output is replaced whole, and neither is until the disk holds all of both, so a full disk leaves the old pair. The listing is replaced first. A kill, a power cut or a disk error just after that can leave it beside the old table, so after a failed run, run it again.

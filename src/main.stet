@@ -2,6 +2,7 @@
 must be proved
 
 import cli
+import file_changes
 import io
 import system
 import ./binary
@@ -75,14 +76,25 @@ fn compile_file(file: cli.File) -> Table {
   }
 }
 
-// One save is inside the other, so that neither file is replaced unless both could be created.
+fn save_listing(compiled: Table, path: Path) {
+  io.save_with(path, add_line => readable.write_listing(compiled, add_line))
+}
+
+// Neither file is replaced until the disk holds all of both.
 fn save(compiled: Table, options: Options) {
   binary_path = options.binary.path()
   listing_path = options.listing.path()
-  io.save_with(binary_path, add => {
-    add(binary.encode(compiled))
-    io.save_with(listing_path, add_line => readable.write_listing(compiled, add_line))
-  })
+  if io.stat(binary_path)?.kind == :char_device {
+    // Only `save_with` takes /dev/null, and it refuses any other device.
+    io.save_with(binary_path, add => add(binary.encode(compiled)))
+    save_listing(compiled, listing_path)
+  } else {
+    file_changes.save_by_writer(binary_path, (edit writer) => {
+      writer.add(binary.encode(compiled))
+      writer.sync()
+      save_listing(compiled, listing_path)
+    })
+  }
 
   // Two names can't always be matched until their file exists, as when one is a link to the other.
   if io.is_same_file(binary_path, listing_path) {
@@ -90,18 +102,24 @@ fn save(compiled: Table, options: Options) {
   }
 }
 
+spec fn may_write(path: Path, options: Options) -> Bool {
+  (path == options.binary.path() or path == options.listing.path())
+    and check_files_differ(options) returned _
+    and compile returned _
+}
+
 fn run(options: Options) {
-  // Nothing is written until the files are known to differ and the whole schedule has compiled.
-  claim before io.save_with(_, _, _) {
-    check_files_differ(options) returned _ and compile returned _
-  }
-
-  claim never uses files except [files.read, io.save_with]
-
-  // Only the two outputs are written.
-  claim before io.save_with(path, _, _) {
-    path == options.binary.path() or path == options.listing.path()
-  }
+  // Only the two outputs are written, and not until the files are known to differ and the whole
+  // schedule has compiled.
+  claim before io.save_with(path, _, _) { may_write(path, options) }
+  claim before file_changes.save_by_writer(path, _, _) { may_write(path, options) }
+  claim never uses files except [
+    files.read,
+    io.save_with,
+    file_changes.save_by_writer,
+    file_changes.Writer.add,
+    file_changes.Writer.sync,
+  ]
 
   // `save` is given the table that was compiled, and the report is about that table.
   claim if succeeds {
