@@ -83,7 +83,6 @@ A million steps take about 0.3 seconds, or up to about 3 with large powers, such
 ### Where the proofs stop
 
 They assume the claims of Stet's own libraries, including its big integers. They don't show that a run finishes. These are only tested:
-- Splitting the schedule's text into lines.
 - That a valid schedule gets past the parser, that an unknown or repeated parameter doesn't, and the messages for such mistakes.
 - Getting the bytes into the files. The proofs end with what `binary.encode` returns and what `write_listing` passes to `add_line`. Tests show that each file holds just that, and is replaced whole.
 - Printing a refusal once it has been worded, and the exit codes.

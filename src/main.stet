@@ -61,7 +61,7 @@ fn compile_file(file: cli.File) -> Table {
   // The table is that of the schedule in this file.
   claim if succeeds {
     any io.read_text(path, _) returned text {
-      path == file.path() and describes(parser.lines_of(text), result.schedule)
+      path == file.path() and describes(text.lines(), result.schedule)
     }
   }
 

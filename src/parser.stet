@@ -26,9 +26,9 @@ type Parameters { unread: Map<Text, Text> }
 
 pub fn parse(text: Str) -> Schedule {
   // What's accepted is read as it's written. That a valid schedule is accepted is only tested.
-  claim if succeeds { describes(lines_of(text), result) }
+  claim if succeeds { describes(text.lines(), result) }
 
-  lines = lines_of(text)
+  lines = text.lines()
   var draft = Draft {}
   for index, line in lines {
     invariant draft.follows(lines[..index].map(each => words_of(each)))
@@ -42,8 +42,6 @@ pub fn parse(text: Str) -> Schedule {
 
   draft.finish()
 }
-
-pub fn lines_of(text: Str) -> List<Str> { text.trim_prefix("\u{feff}").lines() }
 
 // Whether the draft has all that these statements say, and nothing else.
 spec fn Draft.follows(self, statements: [[[u8]]]) -> Bool {
