@@ -144,6 +144,10 @@ fn report_error(exit_code: u8, message: Str) -> u8 {
 }
 
 fn main() -> u8 {
+  // Only `run` writes a file, or prints anything but help on standard output.
+  claim never uses files except [files.read, run]
+  claim never uses Stdout except [run, cli.read, cli.report]
+
   options = cli.read<Options>("schedtab") catch e { return cli.report(e) }
   run(options) catch failure {
     return match failure {
