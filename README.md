@@ -16,7 +16,7 @@ That saves the binary table and the hex listing, and prints a report:
     phase 4 begins at step 5000: polynomial-decay, 4,000 steps
     phase 5 begins at step 9000: inverse-time-decay, 1,000 steps
 
-It exits with 1 if the schedule is rejected, 2 for a wrong command line or a schedule that can't be read, and 3 if an output can't be written.
+It exits with 1 if the schedule is rejected, 2 for a wrong command line or a schedule that can't be read, 3 if an output can't be written, and 102 if the system refuses the memory for the table.
 
 ## Writing a schedule
 
@@ -56,7 +56,7 @@ The **table** has no header. It's one little-endian word for each step, of the s
     00000000  // 0
     00000a10  // 1
 
-A million steps take about 0.3 seconds, or up to about 3 with large powers, such as a decay of 0.99999 at every step. The table is built in memory, at up to 32 bytes a step.
+A million steps take about 0.3 seconds, or up to about 3 with large powers, such as a decay of 0.99999 at every step. Those take longer with entries of 128 bits (about 7 seconds) or a factor of many digits (about 17 for a hundred). The table is built in memory, at up to 32 bytes a step.
 
 ## What's proved, and what's tested
 
@@ -84,9 +84,9 @@ A million steps take about 0.3 seconds, or up to about 3 with large powers, such
 
 They assume the claims of Stet's own libraries, including its big integers. They don't show that a run finishes. These are only tested:
 - That a valid schedule gets past the parser, that an unknown or repeated parameter doesn't, and the messages for such mistakes.
-- Getting the bytes into the files. The proofs end with what `binary.encode` returns and what `write_listing` passes to `add_line`. Tests show that each file holds just that, and is replaced whole.
+- Getting the bytes into the files. The proofs end with what `binary.encode` returns and what `write_listing` passes to `add_line`. Tests show that each file holds just that and is replaced whole, and that a full disk leaves both as they were.
 - Printing a refusal once it has been worded, and the exit codes.
-- That a link or another spelling is seen to be the same file. That's checked as a run starts, so a file that's moved during the run could get past it.
+- That a link or another spelling is seen to be the same file. That's checked as a run starts, so a file that's moved during the run could get past it, as does a link to an output that doesn't exist yet.
 - That no input causes a panic or a hang.
 
 test/reference.py runs the built program on 800 random schedules, and compares every byte of the table, the listing, the report and any rejection with what Python's exact fractions give. It fails unless they've included each word size, formats with no fraction bits or no integer bits, and entries of all 128 bits. test/long_run.py runs two million steps. It checks the report, the warmup and a sample of the decays' entries, and that the whole listing matches the table.
