@@ -18,6 +18,7 @@ fn encoded(format: Str, first: Str, second: Str) -> Text {
 test "entries are little-endian words of 1, 2, 4, 8 or 16 bytes" {
   expect encoded("UQ0.1", "0", "1/2") == "0001"
   expect encoded("UQ8.0", "1", "255") == "01ff"
+  expect encoded("UQ-56.64", "1e-19", "1e-18") == "0112"
   expect encoded("UQ9.0", "1", "511") == "0100" + "ff01"
   expect encoded("UQ1.16", "1", "1/3") == "00000100" + "55550000"
   expect encoded("UQ0.64", "1/2", "0.1") == "0000000000000080" + "9999999999999919"

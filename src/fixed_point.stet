@@ -1,10 +1,11 @@
-// Unsigned fixed-point formats. UQ2.30 has 2 integer bits and 30 fraction bits.
+// Unsigned fixed-point formats. UQ2.30 has 2 integer bits and 30 fraction bits. UQ-11.27 has
+// 16 bits in all, and holds values below 2^-11.
 import big { Nat }
 import u128 { U128 }
 import ./exact { ratio }
-import ./notation { hex_digits, is_digits, read_decimal, read_whole }
+import ./notation { hex_digits, is_digits, read_decimal, read_signed, read_whole }
 
-pub type IntegerBits = Int where 0 <= it <= 128
+pub type IntegerBits = Int where -63 <= it <= 128
 pub type FractionBits = Int where 0 <= it <= 64
 
 pub data Format { integer_bits: IntegerBits, fraction_bits: FractionBits }
@@ -13,7 +14,7 @@ pub data Format { integer_bits: IntegerBits, fraction_bits: FractionBits }
 pub spec fn Format.is_spelled(self, text: [u8]) -> Bool {
   text.starts_with("UQ")
     and text[2..].cut('.') is (integer, some(fraction))
-    and read_whole(integer) == @integer_bits
+    and read_signed(integer) == @integer_bits
     and read_whole(fraction) == @fraction_bits
 }
 
@@ -21,10 +22,16 @@ pub fn Format.parse(text: Str) -> Format? {
   claim every format: Format { (result == some(format)) == format.is_spelled(text) }
 
   (integer, some(fraction)) = (try text.strip_prefix("UQ")).cut('.') else return none
-  integer_bits = try IntegerBits.of(try integer.parse_digits(10))
+  integer_bits = try IntegerBits.of(try parse_signed(integer))
   fraction_bits = try FractionBits.of(try fraction.parse_digits(10))
   if not (1 <= integer_bits + fraction_bits <= 128) { return none }
   Format { integer_bits, fraction_bits }
+}
+
+fn parse_signed(text: Str) -> Int? {
+  digits = text.strip_prefix("-") else return text.parse_digits(10)
+  size = try digits.parse_digits(10)
+  if size == 0 { none } else { -size }
 }
 
 pub fn Format.name(self) -> Text { "UQ{@integer_bits}.{@fraction_bits}" }

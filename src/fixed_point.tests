@@ -2,8 +2,14 @@ test "a format's name reads back" (format: Format) { expect Format.parse(format.
 
 test "a format has 1 to 128 bits, of which at most 64 are fraction bits" {
   expect Format.parse("UQ64.64") == Format { integer_bits: 64, fraction_bits: 64 }
-  expect Format.parse(each("UQ0.0", "UQ0.65", "UQ65.64", "UQ129.0", "Q1.15", "UQ16", "UQ-1.8"))
-    is none
+  expect Format.parse(each("UQ0.0", "UQ0.65", "UQ65.64", "UQ129.0", "Q1.15", "UQ16")) is none
+}
+
+test "the integer bits may be negative, but not -0" {
+  expect Format.parse("UQ-1.8") == Format { integer_bits: -1, fraction_bits: 8 }
+  expect Format.parse("UQ-63.64") == Format { integer_bits: -63, fraction_bits: 64 }
+  expect Format.parse(each("UQ-0.8", "UQ-00.8", "UQ-.8", "UQ--1.8", "UQ+1.8", "UQ9.-1")) is none
+  expect Format.parse(each("UQ-8.8", "UQ-9.8", "UQ-64.64", "UQ-1.65")) is none
 }
 
 test "the largest entry fits, and the next one overflows" (format: Format) {

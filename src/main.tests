@@ -61,6 +61,18 @@ test "a rejected schedule exits with 1, and changes no file" with scenarios {
   expect_refusal(header + last_line, command, 1, message)
 }
 
+test "a format with negative integer bits overflows at a value below 1" with scenarios {
+  schedule = """
+    format UQ-4.12
+    peak 1
+    steps 3
+    constant steps=2 value=0.0624
+    constant steps=1 value=1/16
+    """
+  message = "in: step 2, in phase 2 (constant), overflows UQ-4.12, which holds values below 2^-4"
+  expect_refusal(schedule, command, 1, message)
+}
+
 test "an output can't be the schedule or the other output" with scenarios {
   outputs = each(
     "--table in --listing hex",

@@ -12,6 +12,13 @@ pub spec fn read_whole(text: [u8]) -> Int? {
   if text.size > 0 and is_digits(text) { value_of_digits(text, 10) } else { none }
 }
 
+// A whole number that may be negative, such as -11, though not -0.
+pub spec fn read_signed(text: [u8]) -> Int? {
+  if not text.starts_with("-") { return read_whole(text) }
+  size = try read_whole(text[1..])
+  if size == 0 { none } else { -size }
+}
+
 // A number that may have a point, such as 12, 0.001, .5 or 2.
 pub spec fn read_decimal(text: [u8]) -> Ratio? {
   (units, after_point) = text.cut('.')

@@ -36,9 +36,15 @@ def constant(below):
     ])
 
 
-def random_phase(below):
+def level(below, shrink):
+    """Returns the text of a number from 0 up to `below` / 2^shrink."""
+    text = constant(below)
+    return str(Fraction(text) / 2**shrink) if shrink else text
+
+
+def random_phase(below, shrink):
     n = rng.choice([1, 2, 4, 16, rng.randint(1, 400)])
-    low, high = sorted([constant(below), constant(below)], key=Fraction)
+    low, high = sorted([level(below, shrink), level(below, shrink)], key=Fraction)
     factor, rate = constant(1), constant(5)
     every, power = rng.choice([1, 1, 2, 7, 500]), rng.choice([1, 2, 3, 10, 300])
     a, b = Fraction(low), Fraction(high)
@@ -105,6 +111,7 @@ def expected_outcome(integer_bits, fraction_bits, peak, phases):
         f"{width}-byte words": True,
         "no fraction bits": fraction_bits == 0 and top > 0,
         "no integer bits": integer_bits == 0 and top > 0,
+        "negative integer bits": integer_bits < 0 and top > 0,
         "a value above 2^64": top > 2**64 * scale,
         "an entry of 128 bits": top >= 2**127,
         "a peak of 0": top == 0,
@@ -132,14 +139,17 @@ def check_random_schedule():
     fraction_bits = rng.choice([0, 0, 1, 8, 15, 31, 32, 63, 64, rng.randint(0, 64)])
     fewest, most = 0 if fraction_bits else 1, 128 - fraction_bits
     integer_bits = rng.choice([fewest, fewest, 1, 2, 64, most, rng.randint(fewest, most)])
+    if fraction_bits > 1 and rng.random() < 0.25:
+        integer_bits = -rng.choice([1, fraction_bits - 1, rng.randrange(1, fraction_bits)])
 
     # Constants that fill the format, or are a little too large for it, as well as usual ones.
-    below = rng.choice([1, 1, 3, 10**19, *(times << integer_bits for times in [1, 1, 2, 3])])
-    phases = [random_phase(rng.choice([1, below])) for _ in range(rng.randint(1, 4))]
+    below = rng.choice([1, 1, 3, 10**19, *(times << max(integer_bits, 0) for times in [1, 1, 2, 3])])
+    shrink = max(-integer_bits, 0)
+    phases = [random_phase(rng.choice([1, below]), shrink) for _ in range(rng.randint(1, 4))]
     values = [value for phase in phases for value in phase.values]
     top, scale = math.floor(max(values) * 2**fraction_bits), 2**fraction_bits
     just_enough, just_short = Fraction(top, scale), Fraction(max(top * 1000 - 1, 0), scale * 1000)
-    peak = rng.choice([max(values), max(values), just_enough, just_short, constant(below)])
+    peak = rng.choice([max(values), max(values), just_enough, just_short, level(below, shrink)])
     schedule = lines_of([
         f"format UQ{integer_bits}.{fraction_bits}",
         f"peak {peak}",
@@ -152,7 +162,7 @@ def check_random_schedule():
         assert got == wanted, f"{schedule.decode()}{part} is {got!r:.600}\nand not {wanted!r:.600}"
 
 
-for _ in range(800):
+for _ in range(1000):
     check_random_schedule()
 
 wanted_cases = {
@@ -160,6 +170,6 @@ wanted_cases = {
     *(f"{problem} {where} a {which} phase"
       for problem in ["overflows", "exceeds"] for where in ["at", "inside"] for which in ["first", "later"]),
     "no fraction bits", "no integer bits", "a value above 2^64", "an entry of 128 bits",
-    "a peak of 0", "one entry", "a long phase",
+    "a peak of 0", "one entry", "a long phase", "negative integer bits",
 }
 assert reached == wanted_cases, f"no schedule had {wanted_cases - reached}"
