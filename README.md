@@ -31,6 +31,7 @@ It exits with 1 if the schedule is rejected, 2 for a wrong command line or a sch
     inverse-time-decay  steps=1000  from=1e-5  rate=1/100
 
 - `format UQm.n` is unsigned, with m integer bits and n fraction bits. n is at most 64, and m + n is from 1 to 128. m may be negative: UQ-11.27 is a 16-bit format that holds values below 2^-11.
+- `format fitW`, with W from 1 to 128, chooses the W-bit format with the most fraction bits in which no entry overflows, or UQW.0 if there's none. Only the entries affect the choice, and all else is as if you had written that format.
 - `peak` is the value that no entry may exceed.
 - `steps` is the number of training steps. The phases, which run in the order written, have to add up to it.
 - A constant is written as `2`, `1/3`, `0.001` or `3e-4`, and is read exactly. `steps`, `every` and `power` are whole numbers from 1 up.
@@ -89,4 +90,4 @@ They assume the claims of Stet's own libraries, including its big integers. They
 - That a link or another spelling is seen to be the same file. That's checked as a run starts, so a file that's moved during the run could get past it, as does a link to an output that doesn't exist yet.
 - That no input causes a panic or a hang.
 
-test/reference.py runs the built program on 1,000 random schedules, and compares every byte of the table, the listing, the report and any rejection with what Python's exact fractions give. It fails unless they've included each word size, formats with no fraction bits or no integer bits, and entries of all 128 bits. test/long_run.py runs two million steps. It checks the report, the warmup and a sample of the decays' entries, and that the whole listing matches the table.
+test/reference.py runs the built program on 1,300 random schedules, and compares every byte of the table, the listing, the report and any rejection with what Python's exact fractions give. It fails unless they've included each word size, formats with no fraction bits or no integer bits, and entries of all 128 bits. test/long_run.py runs two million steps. It checks the report, the warmup and a sample of the decays' entries, and that the whole listing matches the table.

@@ -7,6 +7,7 @@ import ./notation { hex_digits, is_digits, read_decimal, read_signed, read_whole
 
 pub type IntegerBits = Int where -63 <= it <= 128
 pub type FractionBits = Int where 0 <= it <= 64
+pub type Width = Int where 1 <= it <= 128
 
 pub data Format { integer_bits: IntegerBits, fraction_bits: FractionBits }
   where 1 <= integer_bits + fraction_bits <= 128

@@ -1,4 +1,5 @@
 // What the text of a schedule means. The parser's claims hold it to this, and none of it is built.
+import ./fitting { is_fitted }
 import ./fraction { Fraction }
 import ./notation { read_whole }
 import ./phase { Phase }
@@ -8,10 +9,20 @@ import ./schedule { Schedule }
 // that isn't blank is the next phase.
 pub spec fn describes(lines: [[u8]], schedule: Schedule) -> Bool {
   statements = lines.map(line => words_of(line))
-  (starting_with(statements, "format") is [[_, format]] and schedule.format.is_spelled(format))
+  (starting_with(statements, "format") is [[_, format]] and gives_format(format, schedule))
     and (starting_with(statements, "peak") is [[_, peak]] and schedule.peak.is_spelled(peak))
     and (starting_with(statements, "steps") is [[_, steps]] and read_whole(steps) == schedule.steps)
     and describes_phases(statements, schedule.phases)
+}
+
+spec fn gives_format(text: [u8], schedule: Schedule) -> Bool {
+  width = read_fit(text) else return schedule.format.is_spelled(text)
+  is_fitted(schedule.format, width, schedule.phases)
+}
+
+// The W of fitW.
+pub spec fn read_fit(text: [u8]) -> Int? {
+  if text.starts_with("fit") { read_whole(text[3..]) } else { none }
 }
 
 pub spec fn words_of(line: [u8]) -> [[u8]] { line.cut('#').0.word_list() }

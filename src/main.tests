@@ -48,6 +48,29 @@ test "a schedule becomes a table, a listing and a report" with scenarios {
   })
 }
 
+test "a fitted format is used as if it had been written" with scenarios {
+  schedule = """
+    format {each("fit16", "UQ-11.27")}
+    peak 3e-4
+    steps 4
+    warmup steps=2 from=0 to=3e-4
+    constant steps=2 value=3e-4
+    """
+  with_schedule(schedule, () => {
+    report = """
+      format UQ-11.27, in 2-byte little-endian words
+      4 entries
+      peak entry 0x9d49 = 0.000299997627735137939453125, first at step 2
+      phase 1 begins at step 0: warmup, 2 steps
+      phase 2 begins at step 2: constant, 2 steps
+
+      """
+    expect run_command(command) == CommandResult { stdout: report }
+    expect read_file_bytes("bin") == [0x00, 0x00, 0xa4, 0x4e, 0x49, 0x9d, 0x49, 0x9d]
+    expect read_file("hex") is some(listing) and listing.starts_with("// UQ-11.27, 4 steps\n")
+  })
+}
+
 test "a rejected schedule exits with 1, and changes no file" with scenarios {
   (last_line, message) = each(
     (

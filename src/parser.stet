@@ -1,8 +1,9 @@
 // Reads a schedule file. README.md describes what may be in one.
-import ./fixed_point { Format }
+import ./fitting
+import ./fixed_point { Format, Width }
 import ./fraction { Fraction }
 import ./grammar {
-  describes, describes_phase, describes_phases, parameter, starting_with, words_of,
+  describes, describes_phase, describes_phases, parameter, read_fit, starting_with, words_of,
 }
 import ./notation { read_whole }
 import ./phase { Count, Phase, Piece, PieceKind, WrongWay }
@@ -13,9 +14,19 @@ pub data Mistake { line: Int?, message: Text }
 
 type BadLine { message: Text }
 
+// A format can't be fitted until all of the phases have been read.
+type FormatChoice = written(Format) | fitted(Width)
+
+spec fn FormatChoice.is_spelled(self, text: [u8]) -> Bool {
+  match self {
+    :written(format) => format.is_spelled(text)
+    :fitted(width) => read_fit(text) == width
+  }
+}
+
 // What the lines so far have said.
 type Draft {
-  format: Format? = none,
+  format: FormatChoice? = none,
   peak: Fraction? = none,
   steps: Count? = none,
   phases: List<Phase> = [],
@@ -83,9 +94,14 @@ fn set_once<T>(edit setting: T?, name: Str, take value: T) {
 }
 
 fn Draft.finish(self) -> Schedule {
-  format = @format else fail missing_line("format")
+  choice = @format else fail missing_line("format")
   peak = @peak else fail missing_line("peak")
   steps = @steps else fail missing_line("steps")
+  format = match choice {
+    :written(written) => written
+    :fitted(width) => fitting.choose_format(width, @phases)
+  }
+
   Schedule(format, peak, steps, @phases) catch e {
     fail Mistake {
       line: none,
@@ -164,9 +180,16 @@ fn parse_count(name: Str, text: Str) -> Count {
   fail bad_value(name, "a whole number from 1 to 2^48", text)
 }
 
-fn parse_format(text: Str) -> Format {
-  Format.parse(text)
-    else fail bad_value("format", "UQm.n, with n at most 64 and m + n from 1 to 128", text)
+fn parse_format(text: Str) -> FormatChoice {
+  claim if succeeds { result.is_spelled(text) }
+
+  if Format.parse(text) is some(format) { return :written(format) }
+  if text.strip_prefix("fit")?.parse_digits(10) is some(bits) and Width.of(bits) is some(width) {
+    return :fitted(width)
+  }
+
+  expected = "UQm.n, with n at most 64 and m + n from 1 to 128, or fitW, with W from 1 to 128"
+  fail bad_value("format", expected, text)
 }
 
 fn bad_value(name: Str, expected: Str, found: Str) -> BadLine {

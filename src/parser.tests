@@ -52,8 +52,7 @@ test "a count can be as large as 2^48, and no larger" {
 test "a mistake in a line is explained" {
   expect complaint("peak 2") == "`peak` is given twice"
   expect complaint("steps") == "`steps` takes one value"
-  expect complaint("format Q1.8")
-    == "`format` has to be UQm.n, with n at most 64 and m + n from 1 to 128, but is `Q1.8`"
+  expect complaint("format fit8") == "`format` is given twice"
   expect complaint("cosine steps=4").starts_with("`cosine` isn't format, peak, steps or a piece (")
   expect complaint("constant steps=4") == "`value=` is missing"
   expect complaint("constant steps=4 1") == "expected NAME=VALUE, but found `1`"
@@ -64,6 +63,13 @@ test "a mistake in a line is explained" {
   expect complaint("constant steps=4 value=-1")
     == "`value` has to be a number with no sign, such as 2, 1/3, 0.001 or 3e-4, but is `-1`"
   expect complaint("warmup steps=4 from=1 to=0") == "a warmup can't fall, but `to` is below `from`"
+}
+
+test "a mistake in a format is explained" {
+  format = each("Q1.8", "UQ-0.8", "fit", "fit0", "fit129", "fit-8", "fit+8", "fit8.0", "FIT8")
+  expect complaint("format {format}")
+    == "`format` has to be UQm.n, with n at most 64 and m + n from 1 to 128, "
+      + "or fitW, with W from 1 to 128, but is `{format}`"
 }
 
 test "a mistake in the whole file is explained" {

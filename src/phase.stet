@@ -95,6 +95,9 @@ pub fn Phase.new(take piece: Piece, steps: Count) -> Phase {
   }
 }
 
+// A warmup never falls, and no other piece ever rises.
+pub fn Phase.is_rising(self) -> Bool { @piece is :warmup(_, _) }
+
 // A phase, with the arithmetic that's the same at all of its steps already done.
 pub type Curve { pub readonly phase: Phase, pub readonly fraction_bits: Size, span: Span }
   claim @span.joins(@phase.piece.low(), @phase.piece.high(), @fraction_bits)

@@ -122,6 +122,13 @@ def expected_outcome(integer_bits, fraction_bits, peak, phases):
     return Outcome(0, lines_of(report), b"", table, lines_of(listing))
 
 
+def fitted_fraction_bits(width, values):
+    highest = max(values)
+    fitting = [bits for bits in range(65) if math.floor(highest * 2**bits) < 2**width]
+    reached.add("fitted to " + ("nothing" if not fitting else "64 bits" if 64 in fitting else "fewer bits"))
+    return max(fitting, default=0)
+
+
 def lines_of(lines):
     return "".join(f"{line}\n" for line in lines).encode()
 
@@ -147,11 +154,17 @@ def check_random_schedule():
     shrink = max(-integer_bits, 0)
     phases = [random_phase(rng.choice([1, below]), shrink) for _ in range(rng.randint(1, 4))]
     values = [value for phase in phases for value in phase.values]
+    written_format = f"UQ{integer_bits}.{fraction_bits}"
+    if rng.random() < 0.25:
+        width = rng.choice([1, 8, 16, 128, integer_bits + fraction_bits])
+        written_format, fraction_bits = f"fit{width}", fitted_fraction_bits(width, values)
+        integer_bits = width - fraction_bits
+
     top, scale = math.floor(max(values) * 2**fraction_bits), 2**fraction_bits
     just_enough, just_short = Fraction(top, scale), Fraction(max(top * 1000 - 1, 0), scale * 1000)
     peak = rng.choice([max(values), max(values), just_enough, just_short, level(below, shrink)])
     schedule = lines_of([
-        f"format UQ{integer_bits}.{fraction_bits}",
+        f"format {written_format}",
         f"peak {peak}",
         f"steps {len(values)}",
         *(f"{phase.keyword} {phase.parameters}" for phase in phases),
@@ -162,7 +175,7 @@ def check_random_schedule():
         assert got == wanted, f"{schedule.decode()}{part} is {got!r:.600}\nand not {wanted!r:.600}"
 
 
-for _ in range(1000):
+for _ in range(1300):
     check_random_schedule()
 
 wanted_cases = {
@@ -171,5 +184,6 @@ wanted_cases = {
       for problem in ["overflows", "exceeds"] for where in ["at", "inside"] for which in ["first", "later"]),
     "no fraction bits", "no integer bits", "a value above 2^64", "an entry of 128 bits",
     "a peak of 0", "one entry", "a long phase", "negative integer bits",
+    "fitted to nothing", "fitted to 64 bits", "fitted to fewer bits",
 }
 assert reached == wanted_cases, f"no schedule had {wanted_cases - reached}"
