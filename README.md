@@ -16,6 +16,10 @@ That saves the binary table and the hex listing, and prints a report:
     phase 4 begins at step 5000: polynomial-decay, 4,000 steps
     phase 5 begins at step 9000: inverse-time-decay, 1,000 steps
 
+If some entries are 0 though their exact values aren't, one more line follows the peak entry's. That alone rejects nothing.
+
+    underflow in 5,085 steps, first at step 1
+
 It exits with 1 if the schedule is rejected, 2 for a wrong command line or a schedule that can't be read, 3 if an output can't be written, and 102 if the system refuses the memory for the table.
 
 ## Writing a schedule

@@ -26,6 +26,8 @@ pub fn Fraction.of(numerator: u64, denominator: u64) -> Fraction {
   Fraction(Nat.from_u64(numerator), Nat.from_u64(denominator))
 }
 
+pub fn Fraction.is_zero(self) -> Bool { @numerator.is_zero() }
+
 pub fn Fraction.is_at_most(self, other: Fraction) -> Bool {
   claim result == @value().is_at_most(other.value())
 

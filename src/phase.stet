@@ -98,6 +98,17 @@ pub fn Phase.new(take piece: Piece, steps: Count) -> Phase {
 // A warmup never falls, and no other piece ever rises.
 pub fn Phase.is_rising(self) -> Bool { @piece is :warmup(_, _) }
 
+pub fn Phase.is_zero_at(self, step: Size) -> Bool {
+  require step < @steps
+  claim result == (@exact_value(step).numerator == 0)
+
+  match @piece {
+    :warmup(from, to) => from.is_zero() and (step == 0 or to.is_zero())
+    :step_decay(from, factor, interval) => from.is_zero() or (factor.is_zero() and step >= interval)
+    :constant(high) | :polynomial_decay(high, _, _) | :inverse_time_decay(high, _) => high.is_zero()
+  }
+}
+
 // A phase, with the arithmetic that's the same at all of its steps already done.
 pub type Curve { pub readonly phase: Phase, pub readonly fraction_bits: Size, span: Span }
   claim @span.joins(@phase.piece.low(), @phase.piece.high(), @fraction_bits)

@@ -1,7 +1,10 @@
 // What people read: a table's hex listing and report, or why there's no table.
 import ./compiled { Rejection, Table }
 import ./schedule { Schedule }
-import ./wording { listing_lines, phase_heading, phase_headings, rejection_text, report_text }
+import ./underflow
+import ./wording {
+  listing_lines, phase_heading, phase_headings, rejection_text, report_text, underflow_line,
+}
 
 // Passes the listing to `add`, a line at a time. All but the entries is in // comments.
 pub fn write_listing<E>(compiled: Table, add: fn([u8]) fails E) {
@@ -48,6 +51,7 @@ pub fn report(compiled: Table) -> Text {
   var text = "format {format.name()}, in {format.word_bytes()}-byte little-endian words\n"
   text.add("{compiled.entries.size.with_noun("entry", "entries")}\n")
   text.add("peak entry 0x{format.hex(peak)} = {format.decimal(peak)}, first at step {peak_step}\n")
+  text.add(describe_underflow(compiled))
   spec summary = text
   prove summary + phase_headings(compiled.schedule, compiled.starts.size)
     == report_text(compiled.schedule, peak.value(), format.decimal(peak), peak_step)
@@ -58,6 +62,14 @@ pub fn report(compiled: Table) -> Text {
   }
 
   text
+}
+
+// Returns a whole line, or nothing if no step underflows.
+fn describe_underflow(compiled: Table) -> Text {
+  claim result == underflow_line(compiled.schedule)
+
+  lost = underflow.find(compiled) else return ""
+  "underflow in {lost.count.with_noun("step", "steps")}, first at step {lost.first_step}\n"
 }
 
 fn describe_phase(compiled: Table, index: Size) -> Text {

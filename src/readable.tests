@@ -49,3 +49,38 @@ test "the report counts one entry, and thousands with commas" {
 
     """
 }
+
+test "the report counts the steps that underflow, just after the peak entry" {
+  schedule = parser.parse("""
+    format fit8
+    peak 1
+    steps 11
+    warmup steps=4 from=0 to=1/2
+    step-decay steps=5 from=1/4 factor=1/8 every=1
+    constant steps=2 value=0
+    """)
+
+  expect report(compile(schedule)) == """
+    format UQ-1.9, in 1-byte little-endian words
+    11 entries
+    peak entry 0xc0 = 0.375, first at step 3
+    underflow in 2 steps, first at step 7
+    phase 1 begins at step 0: warmup, 4 steps
+    phase 2 begins at step 4: step-decay, 5 steps
+    phase 3 begins at step 9: constant, 2 steps
+
+    """
+}
+
+test "a step can underflow even in 64 fraction bits" {
+  schedule =
+    parser.parse("format fit8\npeak 1\nsteps 4\npolynomial-decay steps=4 from=1e-18 to=0 power=3")
+  expect report(compile(schedule)) == """
+    format UQ-56.64, in 1-byte little-endian words
+    4 entries
+    peak entry 0x12 = 0.000000000000000000975781955236953990606707520782947540283203125, first at step 0
+    underflow in 1 step, first at step 3
+    phase 1 begins at step 0: polynomial-decay, 4 steps
+
+    """
+}

@@ -7,6 +7,7 @@ import ./compiled { Rejection, Table }
 import ./fixed_point { Format }
 import ./notation { hex_digits, is_hex }
 import ./schedule { Schedule }
+import ./underflow { lost_steps }
 
 // The listing's lines, without their line breaks.
 pub spec fn listing_lines(compiled: Table) -> [[u8]] {
@@ -47,7 +48,14 @@ pub spec fn report_text(schedule: Schedule, peak: Int, peak_decimal: [u8], peak_
     + " = "
     + peak_decimal
     + ", first at step {peak_step}\n"
+    + underflow_line(schedule)
     + phase_headings(schedule, schedule.phases.size)
+}
+
+pub spec fn underflow_line(schedule: Schedule) -> [u8] {
+  lost = lost_steps(schedule)
+  first = lost.first() else return []
+  "underflow in " + counted(lost.size, "step", "steps") + ", first at step {first}\n"
 }
 
 pub spec fn phase_headings(schedule: Schedule, count: Int) -> [u8] {

@@ -1,5 +1,6 @@
 #!/usr/bin/env python3
 """Compiles two million steps with 64 fraction bits, with powers far too long to work out each time."""
+import bisect
 import os
 import subprocess
 from pathlib import Path
@@ -19,10 +20,14 @@ headings = {
     500_000: "phase 2 begins at step 500000: step-decay, 1,000,000 steps",
     1_500_000: "phase 3 begins at step 1500000: polynomial-decay, 500,000 steps",
 }
+
+# The polynomial decay is lost to 0 from the first step at which it's below 2^-64.
+kept = bisect.bisect(range(500_000), False, key=lambda step: (500_000 - step)**1000 << 64 < 3 * 500_000**1000)
 assert report.splitlines() == [
     "format UQ1.64, in 16-byte little-endian words",
     "2,000,000 entries",
     "peak entry 0x10000000000000000 = 1, first at step 500000",
+    f"underflow in {500_000 - kept:,} steps, first at step {1_500_000 + kept}",
     *headings.values(),
 ], report
 

@@ -80,7 +80,7 @@ def expected_outcome(integer_bits, fraction_bits, peak, phases):
     name = f"UQ{integer_bits}.{fraction_bits}"
     bits, scale = integer_bits + fraction_bits, 2**fraction_bits
     hex_digits = (bits + 3) // 4
-    entries, headings, listed = [], [], []
+    entries, headings, listed, lost = [], [], [], []
     for number, (keyword, _, values) in enumerate(phases, 1):
         length = counted(len(values), "step", "steps")
         headings.append(f"phase {number} begins at step {len(entries)}: {keyword}, {length}")
@@ -95,6 +95,8 @@ def expected_outcome(integer_bits, fraction_bits, peak, phases):
                 reached.add(f"{problem.split()[0]} {where} a {which} phase")
                 message = f"schedtab: in: step {step}, in phase {number} ({keyword}), {problem}\n"
                 return Outcome(1, b"", message.encode(), OLD_TABLE, OLD_LISTING)
+            if entry == 0 and value != 0:
+                lost.append(step)
             entries.append(entry)
             listed.append(f"{entry:0{hex_digits}x}  // {step}")
 
@@ -104,6 +106,7 @@ def expected_outcome(integer_bits, fraction_bits, peak, phases):
         f"format {name}, in {width}-byte little-endian words",
         counted(len(entries), "entry", "entries"),
         f"peak entry 0x{top:0{hex_digits}x} = {exact_decimal(top, scale)}, first at step {entries.index(top)}",
+        *([f"underflow in {counted(len(lost), 'step', 'steps')}, first at step {lost[0]}"] if lost else []),
         *headings,
     ]
     listing = [f"// {name}, {counted(len(entries), 'step', 'steps')}", *listed]
@@ -115,6 +118,9 @@ def expected_outcome(integer_bits, fraction_bits, peak, phases):
         "a value above 2^64": top > 2**64 * scale,
         "an entry of 128 bits": top >= 2**127,
         "a peak of 0": top == 0,
+        "one underflow": len(lost) == 1,
+        "a thousand underflows": len(lost) >= 1000,
+        "true zeros beside lost ones": 0 < len(lost) < entries.count(0),
         "one entry": len(entries) == 1,
         "a long phase": any(len(phase.values) >= 1000 for phase in phases),
     }.items() if holds)
@@ -185,5 +191,6 @@ wanted_cases = {
     "no fraction bits", "no integer bits", "a value above 2^64", "an entry of 128 bits",
     "a peak of 0", "one entry", "a long phase", "negative integer bits",
     "fitted to nothing", "fitted to 64 bits", "fitted to fewer bits",
+    "one underflow", "a thousand underflows", "true zeros beside lost ones",
 }
 assert reached == wanted_cases, f"no schedule had {wanted_cases - reached}"
