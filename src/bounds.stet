@@ -1,5 +1,6 @@
 // A power such as 0.99999^1000000 has millions of digits. This encloses it between two short
-// numbers, which is nearly always enough to tell what its floor is.
+// numbers, which is nearly always enough to tell what its floor is, or which side of a limit it's
+// on.
 import big { Nat }
 import ./exact { Ratio, ratio }
 import ./fraction { Fraction }
@@ -23,6 +24,27 @@ pub fn of_power(base: Fraction, exponent: Size, precision: Size) -> Bounds {
     precision,
     proof_only(base.value()),
   )
+}
+
+pub fn power_exceeds(base: Fraction, exponent: Size, limit: Fraction) -> Bool {
+  claim result == not base.value().to_the(exponent).is_at_most(limit.value())
+
+  // Bounds can't tell a tiny power from 0, or a power of 1 from a limit of 1.
+  if limit.is_zero() { return exponent == 0 or not base.is_zero() }
+  if base.numerator == base.denominator { return not base.is_at_most(limit) }
+
+  // Tighten the bounds until the limit is outside them, or the whole power is about as cheap.
+  exact_bits = i128(exponent) * base.denominator.bit_length()
+  var precision: Size = 128
+  while precision < exact_bits / 16 {
+    power = of_power(base, exponent, precision)
+    scale = Nat.from_u64(1).shl(precision)
+    if Fraction(power.high, scale).is_at_most(limit) { return false }
+    if not Fraction(power.low, scale).is_at_most(limit) { return true }
+    precision *= 2
+  }
+
+  not Fraction(base.numerator.pow(exponent), base.denominator.pow(exponent)).is_at_most(limit)
 }
 
 fn Bounds.raise(self, exponent: Size, precision: Size, base: ProofOnly<Ratio>) -> Bounds {

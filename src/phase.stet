@@ -66,6 +66,10 @@ pub spec fn Phase.exact_entry(self, step: Int, fraction_bits: Int) -> Int {
   @exact_value(step).scaled_floor(fraction_bits)
 }
 
+pub spec fn Phase.is_above(self, step: Int, level: Ratio) -> Bool {
+  not @exact_value(step).is_at_most(level)
+}
+
 // A warmup mustn't fall, and a decay mustn't rise.
 pub spec fn Piece.heads_the_right_way(self) -> Bool {
   match self {
@@ -155,6 +159,50 @@ pub fn Curve.entry(self, step: Size) -> Nat {
     :inverse_time_decay(_, rate) => {
       elapsed = rate.numerator.mul(Nat.from_u64(u64(step)))
       @span.at(Fraction(rate.denominator, rate.denominator.add(elapsed)))
+    }
+  }
+}
+
+// Whether the exact value at this step is greater than `level`.
+pub fn Curve.exceeds(self, step: Size, level: Fraction) -> Bool {
+  require step < @phase.steps
+  claim result == @phase.is_above(step, level.value())
+
+  (base, exponent) = @phase.weight_as_power(step)
+  limit = Fraction(level.numerator.shl(@fraction_bits), level.denominator)
+  @span.exceeds_at_power(base, exponent, limit)
+}
+
+// The step at which a rising phase goes above `level`, or any other phase stops being above it.
+// That's the phase's length if it never does.
+pub fn Curve.crossing(self, level: Fraction) -> Size {
+  claim result <= @phase.steps
+  claim every step in 0..@phase.steps {
+    (step >= result) == (@phase.is_above(step, level.value()) == @phase.is_rising())
+  }
+
+  var low: Size = 0, high: Size = @phase.steps
+  while low < high {
+    middle = (low + high) / 2
+    if @exceeds(middle, level) == @phase.is_rising() { high = middle } else { low = middle + 1 }
+  }
+
+  low
+}
+
+// `entry` doesn't use this, since copying the constants at every step would slow it by a tenth.
+fn Phase.weight_as_power(self, step: Size) -> (Fraction, Size) {
+  require step < @steps
+  claim result.0.value().to_the(result.1) == @weight(step)
+
+  match @piece {
+    :warmup(_, _) => (Fraction.of(u64(step), u64(@steps)), 1)
+    :constant(_) => (Fraction.of(1, 1), 1)
+    :step_decay(_, factor, interval) => (factor, step / interval)
+    :polynomial_decay(_, _, power) => (Fraction.of(u64(@steps - step), u64(@steps)), power)
+    :inverse_time_decay(_, rate) => {
+      elapsed = rate.numerator.mul(Nat.from_u64(u64(step)))
+      (Fraction(rate.denominator, rate.denominator.add(elapsed)), 1)
     }
   }
 }

@@ -36,3 +36,25 @@ test "a piece that heads the wrong way is refused" {
   expect Phase(:step_decay(number("1"), number("1.01"), 1), 1) fails :growing_factor
   expect Phase(:polynomial_decay(number("0.1"), number("0.2"), 1), 1) fails :rising_polynomial
 }
+
+test "a phase crosses a level where its exact value does, and a tie isn't above it" {
+  (zero, half, one) = (number("0"), number("1/2"), number("1"))
+  cases: List<(Piece, Str, Size)> = [
+    (:warmup(zero, one), "0", 1),
+    (:warmup(zero, one), "1/2", 5),
+    (:warmup(zero, one), "7/8", 8),
+    (:warmup(half, one), "0.49", 0),
+    (:constant(half), "1/2", 0),
+    (:constant(half), "0.49", 8),
+    (:step_decay(one, half, 3), "1/2", 3),
+    (:step_decay(one, zero, 3), "0", 3),
+    (:polynomial_decay(one, zero, 2), "1/4", 4),
+    (:polynomial_decay(one, half, Size.max_items()), "1/2", 8),
+    (:polynomial_decay(one, zero, Size.max_items()), "1e-9999", 1),
+    (:inverse_time_decay(one, one), "1/3", 2),
+  ]
+  fraction_bits = each(0, 64)
+  for (piece, level, step) in cases {
+    expect Curve(Phase(piece, 8), fraction_bits).crossing(number(level)) == step
+  }
+}

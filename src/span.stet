@@ -14,7 +14,7 @@ pub spec fn between(low: Ratio, high: Ratio, weight: Ratio) -> Ratio {
   low.plus(high.minus(low).times(weight))
 }
 
-spec fn Span.value_at(self, weight: Ratio) -> Ratio {
+pub spec fn Span.value_at(self, weight: Ratio) -> Ratio {
   ratio(
     @base.value() * weight.denominator + @rise.value() * weight.numerator,
     @denominator.value() * weight.denominator,
@@ -75,6 +75,16 @@ pub fn Span.at_power(self, factor: Fraction, exponent: Size) -> Nat {
   }
 
   @at(Fraction(factor.numerator.pow(exponent), factor.denominator.pow(exponent)))
+}
+
+// Whether the value at that weight, before it's rounded down to an entry, is above the limit.
+pub fn Span.exceeds_at_power(self, factor: Fraction, exponent: Size, limit: Fraction) -> Bool {
+  claim result == not @value_at(factor.value().to_the(exponent)).is_at_most(limit.value())
+
+  // Solve for the weight at which the value would equal the limit.
+  gap = limit.numerator.mul(@denominator).checked_sub(@base.mul(limit.denominator)) else return true
+  if @rise.is_zero() { return false }
+  bounds.power_exceeds(factor, exponent, Fraction(gap, @rise.mul(limit.denominator)))
 }
 
 proof fn floor_rises_with_weight(span: Span, lower: Ratio, higher: Ratio) {

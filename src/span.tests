@@ -33,3 +33,28 @@ test "the largest exponent needs no huge numbers" {
   expect span.at_power(Fraction.of(u64(exponent - 1), u64(exponent)), exponent)
     == Nat.from_u64(24_109)
 }
+
+test "a power is compared as the whole power would be, even with a limit right beside it" (
+  above: u16,
+  gap: u8,
+  exponent: u8,
+) {
+  factor = Fraction.of(u64(above) << 40, (u64(above) << 40) + (u64(gap) << 30) + 1)
+  span = from_zero_to(Fraction.of(1, 1), 0)
+  (top, bottom) = (factor.numerator.pow(exponent), factor.denominator.pow(exponent))
+  nudge = bottom.shr(each(20, 200, 20_000)).add(Nat.from_u64(1))
+  expect not span.exceeds_at_power(factor, exponent, Fraction(top, bottom))
+  expect not span.exceeds_at_power(factor, exponent, Fraction(top.add(nudge), bottom))
+  expect span.exceeds_at_power(factor, exponent, Fraction(top, bottom.add(nudge)))
+    == not top.is_zero()
+}
+
+test "the largest exponent is compared with either level, and needs no huge numbers" {
+  (low, high) = (Fraction.of(1, 3), Fraction.of(2, 3))
+  span = Span(low, high, 0)
+  exponent = Size.max_items()
+  expect span.exceeds_at_power(Fraction.of(6, 7), exponent, low)
+  expect not span.exceeds_at_power(Fraction.of(0, 7), exponent, low)
+  expect not span.exceeds_at_power(Fraction.of(each(6, 7), 7), exponent, high)
+  expect not Span(low, low, 0).exceeds_at_power(Fraction.of(6, 7), exponent, low)
+}
