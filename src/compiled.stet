@@ -47,8 +47,8 @@ spec fn is_phase_allowed(schedule: Schedule, phase: Phase) -> Bool {
   }
 }
 
-pub type Excess = overflows_format | exceeds_peak
-pub data Rejection { excess: Excess, phase_index: Size, step: Size }
+pub type Fault = overflows_format | exceeds_peak
+pub data Rejection { fault: Fault, phase_index: Size, step: Size }
 
 // A rejection names the first step whose entry isn't allowed, the phase that has that step, and
 // what's wrong with the entry.
@@ -64,7 +64,7 @@ spec fn Rejection.is_first_in_phase(self, schedule: Schedule, phase: Phase, star
   entry = phase.exact_entry(@step - start, bits)
   start <= @step < start + phase.steps
     and (every step in 0..@step - start { is_allowed(schedule, phase.exact_entry(step, bits)) })
-    and match @excess {
+    and match @fault {
       :overflows_format => not schedule.format.holds(entry)
       :exceeds_peak => schedule.format.holds(entry) and not schedule.is_within_peak(entry)
     }
@@ -111,9 +111,9 @@ fn append_phase(edit entries: List<U128>, schedule: Schedule, phase_index: Size)
     entry = curve.entry(step)
     proof schedule.peak_is_a_floor(entry.value())
     word = format.fit(entry)
-      else fail Rejection { excess: :overflows_format, phase_index, step: entries.size }
+      else fail Rejection { fault: :overflows_format, phase_index, step: entries.size }
     if entry.compare(peak) > 0 {
-      fail Rejection { excess: :exceeds_peak, phase_index, step: entries.size }
+      fail Rejection { fault: :exceeds_peak, phase_index, step: entries.size }
     }
 
     entries.push(word)

@@ -32,7 +32,7 @@ test "the phases have to add up to the step count" {
 
 test "an entry above the peak is rejected, however slightly" {
   expect compile(warm_then_hold(sixteenths(8), peak: Fraction.of(4999, 10_000))) fails Rejection {
-    excess: :exceeds_peak,
+    fault: :exceeds_peak,
     phase_index: 1,
     step: 2,
   }
@@ -41,7 +41,7 @@ test "an entry above the peak is rejected, however slightly" {
 test "a value overflows only when its floor does" {
   expect compile(warm_then_hold(Fraction.of(999, 1000), peak: sixteenths(16))).entries[2].low == 15
   expect compile(warm_then_hold(sixteenths(16), peak: sixteenths(16))) fails Rejection {
-    excess: :overflows_format,
+    fault: :overflows_format,
     phase_index: 1,
     step: 2,
   }
@@ -61,10 +61,10 @@ test "a rejection names the first step that's at fault, even if a later one is w
     Phase(:constant(sixteenths(99)), 1),
   ]
   (peak, expected) = each(
-    (sixteenths(0), Rejection { excess: :exceeds_peak, phase_index: 0, step: 0 }),
-    (sixteenths(8), Rejection { excess: :exceeds_peak, phase_index: 1, step: 5 }),
-    (sixteenths(12), Rejection { excess: :overflows_format, phase_index: 1, step: 6 }),
-    (sixteenths(99), Rejection { excess: :overflows_format, phase_index: 1, step: 6 }),
+    (sixteenths(0), Rejection { fault: :exceeds_peak, phase_index: 0, step: 0 }),
+    (sixteenths(8), Rejection { fault: :exceeds_peak, phase_index: 1, step: 5 }),
+    (sixteenths(12), Rejection { fault: :overflows_format, phase_index: 1, step: 6 }),
+    (sixteenths(99), Rejection { fault: :overflows_format, phase_index: 1, step: 6 }),
   )
   expect compile(Schedule(format, peak, 9, phases)) fails rejection and rejection == expected
 }

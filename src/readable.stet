@@ -84,7 +84,7 @@ pub fn explain(rejection: Rejection, schedule: Schedule) -> Text {
   claim result == rejection_text(rejection, schedule)
 
   format = schedule.format
-  problem: Text = match rejection.excess {
+  problem: Text = match rejection.fault {
     :overflows_format =>
       "overflows {format.name()}, which holds values below 2^{format.integer_bits}"
     :exceeds_peak => "exceeds the declared peak"

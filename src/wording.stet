@@ -76,7 +76,7 @@ pub spec fn rejection_text(rejection: Rejection, schedule: Schedule) -> [u8] {
   "step {rejection.step}, in phase {rejection.phase_index + 1} ("
     + phase.piece.keyword()
     + "), "
-    + match rejection.excess {
+    + match rejection.fault {
       :overflows_format =>
         "overflows " + format_name(format) + ", which holds values below 2^{format.integer_bits}"
       :exceeds_peak => "exceeds the declared peak"
