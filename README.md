@@ -38,6 +38,7 @@ It exits with 1 if the schedule is rejected, 2 for a wrong command line or a sch
 - `format fitW`, with W from 1 to 128, chooses the W-bit format with the most fraction bits in which no entry overflows, or UQW.0 if there's none. Only the entries affect the choice, and all else is as if you had written that format.
 - `peak` is the value that no entry may exceed.
 - `steps` is the number of training steps. The phases, which run in the order written, have to add up to it.
+- `tolerance 1/100`, or `tolerance 1/100 above=1e-6`, is optional. A step is *too coarse* if its exact value is greater than `above`, which is 0 by default, and its entry falls short of that value by more than this share of it. The share has to be below 1, and `tolerance 0` asks for exact entries.
 - A constant is written as `2`, `1/3`, `0.001` or `3e-4`, and is read exactly. `steps`, `every` and `power` are whole numbers from 1 up.
 
 In a phase of N steps, t counts from 0 to N - 1:
@@ -50,7 +51,9 @@ In a phase of N steps, t counts from 0 to N - 1:
 | `polynomial-decay` | to + (from - to) × (1 - t/N)^power | to ≤ from |
 | `inverse-time-decay` | from / (1 + rate × t) | |
 
-A schedule is rejected if any entry would overflow the format or exceed the peak, and the message names the first such step.
+A schedule is rejected if any entry would overflow the format, exceed the peak or be too coarse, and the message names the first such step. For the tolerance, it also gives the fewest fraction bits with which no step of the whole schedule is too coarse, whatever would then overflow or exceed the peak:
+
+    step 2, in phase 1 (step-decay), is too coarse in UQ-11.19; the tolerance needs 23 fraction bits
 
 ## The outputs
 

@@ -1,5 +1,6 @@
 // Compiles a schedule into its table. The claims on Table are the rules in NOTES.md.
 import u128 { U128 }
+import ./fixed_point { FractionBits }
 import ./phase { Curve, Phase }
 import ./schedule { Schedule }
 
@@ -21,6 +22,11 @@ pub type Table {
   // No entry overflows the format or exceeds the declared peak.
   claim every entry in @entries { is_allowed(@schedule, entry.value()) }
 
+  // No step is too coarse for the tolerance.
+  claim every phase in @schedule.phases {
+    every step in 0..phase.steps { not @schedule.is_too_coarse(phase, step) }
+  }
+
 // Within a warmup, no entry is lower than the one before it.
 pub proof fn Table.warmup_never_decreases(self, index: Int, step: Int) {
   require 0 <= index < @starts.size, @schedule.phases[index].piece is :warmup(_, _)
@@ -41,13 +47,20 @@ spec fn is_allowed(schedule: Schedule, entry: Int) -> Bool {
   schedule.format.holds(entry) and schedule.is_within_peak(entry)
 }
 
-spec fn is_phase_allowed(schedule: Schedule, phase: Phase) -> Bool {
-  every step in 0..phase.steps {
-    is_allowed(schedule, phase.exact_entry(step, schedule.format.fraction_bits))
-  }
+spec fn is_step_allowed(schedule: Schedule, phase: Phase, step: Int) -> Bool {
+  is_allowed(schedule, phase.exact_entry(step, schedule.format.fraction_bits))
+    and not schedule.is_too_coarse(phase, step)
 }
 
-pub type Fault = overflows_format | exceeds_peak
+spec fn is_phase_allowed(schedule: Schedule, phase: Phase) -> Bool {
+  every step in 0..phase.steps { is_step_allowed(schedule, phase, step) }
+}
+
+pub type Fault =
+  | overflows_format
+  | exceeds_peak
+  | too_coarse(needed_bits: FractionBits?)  // none if 64 wouldn't do
+
 pub data Rejection { fault: Fault, phase_index: Size, step: Size }
 
 // A rejection names the first step whose entry isn't allowed, the phase that has that step, and
@@ -58,20 +71,24 @@ pub spec fn Rejection.is_first_fault(self, schedule: Schedule) -> Bool {
     and @is_first_in_phase(schedule, schedule.phases[@phase_index], schedule.start_of(@phase_index))
 }
 
-// An entry that both overflows and exceeds the peak is said to overflow.
+// At one step, overflow comes first, then the peak, then the tolerance.
 spec fn Rejection.is_first_in_phase(self, schedule: Schedule, phase: Phase, start: Int) -> Bool {
-  bits = schedule.format.fraction_bits
-  entry = phase.exact_entry(@step - start, bits)
+  entry = phase.exact_entry(@step - start, schedule.format.fraction_bits)
   start <= @step < start + phase.steps
-    and (every step in 0..@step - start { is_allowed(schedule, phase.exact_entry(step, bits)) })
+    and (every step in 0..@step - start { is_step_allowed(schedule, phase, step) })
     and match @fault {
       :overflows_format => not schedule.format.holds(entry)
       :exceeds_peak => schedule.format.holds(entry) and not schedule.is_within_peak(entry)
+      :too_coarse(needed_bits) => is_allowed(schedule, entry)
+        and schedule.is_too_coarse(phase, @step - start)
+        and schedule.tolerance is some(tolerance)
+        and tolerance.needs(schedule.phases, needed_bits)
     }
 }
 
 pub fn compile(schedule: Schedule) -> Table {
-  // A schedule is rejected only for an entry that really overflows or exceeds the peak.
+  // A schedule is rejected only for an entry that really overflows, exceeds the peak or is too
+  // coarse.
   claim succeeds == every phase in schedule.phases { is_phase_allowed(schedule, phase) }
   claim if succeeds { result.schedule == schedule }
   claim if fails rejection { rejection.is_first_fault(schedule) }
@@ -107,6 +124,7 @@ fn append_phase(edit entries: List<U128>, schedule: Schedule, phase_index: Size)
   format = schedule.format
   curve = Curve(schedule.phases[phase_index], format.fraction_bits)
   peak = schedule.peak.scaled_floor(format.fraction_bits)
+  coarse_step = schedule.tolerance?.first_coarse_step(curve, 0)
   for step in 0..curve.phase.steps {
     entry = curve.entry(step)
     proof schedule.peak_is_a_floor(entry.value())
@@ -114,6 +132,11 @@ fn append_phase(edit entries: List<U128>, schedule: Schedule, phase_index: Size)
       else fail Rejection { fault: :overflows_format, phase_index, step: entries.size }
     if entry.compare(peak) > 0 {
       fail Rejection { fault: :exceeds_peak, phase_index, step: entries.size }
+    }
+
+    if coarse_step == step and schedule.tolerance is some(tolerance) {
+      fault = Fault.too_coarse(tolerance.needed_bits(schedule.phases))
+      fail Rejection { fault, phase_index, step: entries.size }
     }
 
     entries.push(word)

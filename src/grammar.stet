@@ -4,14 +4,16 @@ import ./fraction { Fraction }
 import ./notation { read_whole }
 import ./phase { Phase }
 import ./schedule { Schedule }
+import ./tolerance { Tolerance }
 
-// Whether a file's lines give this schedule. Each setting is on just one line, and every other line
-// that isn't blank is the next phase.
+// Whether a file's lines give this schedule. Each setting is on just one line, or the tolerance on
+// none, and every other line that isn't blank is the next phase.
 pub spec fn describes(lines: [[u8]], schedule: Schedule) -> Bool {
   statements = lines.map(line => words_of(line))
   (starting_with(statements, "format") is [[_, format]] and gives_format(format, schedule))
     and (starting_with(statements, "peak") is [[_, peak]] and schedule.peak.is_spelled(peak))
     and (starting_with(statements, "steps") is [[_, steps]] and read_whole(steps) == schedule.steps)
+    and gives_tolerance(starting_with(statements, "tolerance"), schedule.tolerance)
     and describes_phases(statements, schedule.phases)
 }
 
@@ -23,6 +25,21 @@ spec fn gives_format(text: [u8], schedule: Schedule) -> Bool {
 // The W of fitW.
 pub spec fn read_fit(text: [u8]) -> Int? {
   if text.starts_with("fit") { read_whole(text[3..]) } else { none }
+}
+
+pub spec fn gives_tolerance(statements: [[[u8]]], setting: Tolerance?) -> Bool {
+  tolerance = setting else return statements.is_empty()
+  statements is [words] and describes_tolerance(words, tolerance)
+}
+
+pub spec fn describes_tolerance(words: [[u8]], tolerance: Tolerance) -> Bool {
+  match words {
+    [_, share] => tolerance.share.is_spelled(share) and tolerance.above.value().numerator == 0
+    [_, share, above] => tolerance.share.is_spelled(share)
+      and above.starts_with("above=")
+      and tolerance.above.is_spelled(above[6..])
+    else => false
+  }
 }
 
 pub spec fn words_of(line: [u8]) -> [[u8]] { line.cut('#').0.word_list() }
@@ -39,7 +56,11 @@ pub spec fn describes_phases(statements: [[[u8]]], phases: [Phase]) -> Bool {
 }
 
 spec fn is_phase(words: [[u8]]) -> Bool {
-  words.first() is some(word) and word != "format" and word != "peak" and word != "steps"
+  words.first() is some(word)
+    and word != "format"
+    and word != "peak"
+    and word != "steps"
+    and word != "tolerance"
 }
 
 // Whether a line's keyword and its NAME=VALUE words give this phase.

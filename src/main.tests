@@ -96,6 +96,62 @@ test "a format with negative integer bits overflows at a value below 1" with sce
   expect_refusal(schedule, command, 1, message)
 }
 
+test "a schedule within its tolerance is accepted, even if it underflows" with scenarios {
+  schedule = """
+    format UQ0.4
+    peak 1/3
+    steps 3
+    constant steps=2 value=1/3
+    constant steps=1 value=1/100
+    tolerance 1/16 above=0.01
+    """
+  report = """
+    format UQ0.4, in 1-byte little-endian words
+    3 entries
+    peak entry 0x5 = 0.3125, first at step 0
+    underflow in 1 step, first at step 2
+    phase 1 begins at step 0: constant, 2 steps
+    phase 2 begins at step 2: constant, 1 step
+
+    """
+  with_schedule(schedule, () => {
+    expect run_command(command) == CommandResult { stdout: report }
+  })
+}
+
+test "a step that's too coarse is rejected, with the bits that the tolerance needs" with scenarios {
+  (schedule, fault, needed) = each(
+    (
+      "format fit8\npeak 3e-4\ntolerance 1/100\nsteps 6\n"
+        + "step-decay steps=6 from=3e-4 factor=1/10 every=2",
+      "step 2, in phase 1 (step-decay), is too coarse in UQ-11.19",
+      "23 fraction bits",
+    ),
+    (
+      "format UQ1.8\npeak 1\ntolerance 0\nsteps 4\n"
+        + "inverse-time-decay steps=3 from=1 rate=1\nconstant steps=1 value=2",
+      "step 2, in phase 1 (inverse-time-decay), is too coarse in UQ1.8",
+      "more than 64 fraction bits",
+    ),
+    (
+      "format UQ1.0\npeak 1\ntolerance 0\nsteps 2\n"
+        + "constant steps=1 value=1/2\nconstant steps=1 value=1e99",
+      "step 0, in phase 1 (constant), is too coarse in UQ1.0",
+      "1 fraction bit",
+    ),
+  )
+  expect_refusal(schedule, command, 1, "in: {fault}; the tolerance needs {needed}")
+}
+
+test "at one step, overflow comes first, then the peak, then the tolerance" with scenarios {
+  (format, problem) = each(
+    ("UQ-2.10", "overflows UQ-2.10, which holds values below 2^-2"),
+    ("fit8", "exceeds the declared peak"),
+  )
+  schedule = "format {format}\npeak 0.302\ntolerance 0\nsteps 1\nconstant steps=1 value=0.303"
+  expect_refusal(schedule, command, 1, "in: step 0, in phase 1 (constant), {problem}")
+}
+
 test "an output can't be the schedule or the other output" with scenarios {
   outputs = each(
     "--table in --listing hex",
@@ -150,7 +206,7 @@ test "whatever fails, each output is the old one or the whole new one" with scen
 // Changes one byte of a valid schedule, or truncates the schedule there.
 test "a damaged schedule never causes a panic or a hang" (position: u16, new_byte: u8?) {
   var bytes = copy """
-    format UQ2.64
+    {each("format UQ2.64", "format fit16\ntolerance 1/10 above=1e-3")}
     peak 2.5e0  # a comment
     steps 15
     warmup steps=3 from=0 to=1/3

@@ -3,11 +3,13 @@ import ./fitting
 import ./fixed_point { Format, Width }
 import ./fraction { Fraction }
 import ./grammar {
-  describes, describes_phase, describes_phases, parameter, read_fit, starting_with, words_of,
+  describes, describes_phase, describes_phases, describes_tolerance, gives_tolerance, parameter,
+  read_fit, starting_with, words_of,
 }
 import ./notation { read_whole }
 import ./phase { Count, Phase, Piece, PieceKind, WrongWay }
 import ./schedule { Schedule }
+import ./tolerance { Tolerance }
 
 // `line` counts from 1, and is none if the mistake is in the file as a whole.
 pub data Mistake { line: Int?, message: Text }
@@ -29,6 +31,7 @@ type Draft {
   format: FormatChoice? = none,
   peak: Fraction? = none,
   steps: Count? = none,
+  tolerance: Tolerance? = none,
   phases: List<Phase> = [],
 }
 
@@ -74,6 +77,7 @@ spec fn Draft.follows(self, statements: [[[u8]]]) -> Bool {
     } else {
       counts.is_empty()
     })
+    and gives_tolerance(starting_with(statements, "tolerance"), @tolerance)
     and describes_phases(statements, @phases)
 }
 
@@ -84,6 +88,7 @@ fn Draft.add_line(edit self, words: [Str]) {
     ["peak", text] => set_once(edit @peak, "peak", parse_fraction("peak", text))
     ["steps", text] => set_once(edit @steps, "steps", parse_count("steps", text))
     ["format" | "peak" | "steps", ..] => fail BadLine { message: "`{words[0]}` takes one value" }
+    ["tolerance", ..] => set_once(edit @tolerance, "tolerance", parse_tolerance(words))
     [keyword, ..] => @phases.push(parse_phase(keyword, words[1..]))
   }
 }
@@ -102,7 +107,7 @@ fn Draft.finish(self) -> Schedule {
     :fitted(width) => fitting.choose_format(width, @phases)
   }
 
-  Schedule(format, peak, steps, @phases) catch e {
+  Schedule(format, peak, steps, @phases, @tolerance) catch e {
     fail Mistake {
       line: none,
       message: "`steps` is {e.declared}, but the phases add up to {e.in_phases}",
@@ -114,12 +119,27 @@ fn missing_line(name: Str) -> Mistake {
   Mistake { line: none, message: "there's no `{name}` line" }
 }
 
+fn parse_tolerance(words: [Str]) -> Tolerance {
+  claim if succeeds { describes_tolerance(words, result) }
+
+  above = match words {
+    [_, _] => Fraction.of(0, 1)
+    [_, _, word] if word.strip_prefix("above=") is some(text) => parse_fraction("above", text)
+    else => fail BadLine { message: "`tolerance` takes a share, and then `above=` or nothing" }
+  }
+
+  Tolerance.of(parse_fraction("tolerance", words[1]), above)
+    else fail bad_value("tolerance", "below 1", words[1])
+}
+
 fn parse_phase(keyword: Str, words: [Str]) -> Phase {
   claim if succeeds { describes_phase(keyword, words, result) }
 
   kind = PieceKind.all.first_where(each => each.keyword == keyword) else {
     pieces = PieceKind.all.map(each => each.keyword).join(", ")
-    fail BadLine { message: "`{keyword}` isn't format, peak, steps or a piece ({pieces})" }
+    fail BadLine {
+      message: "`{keyword}` isn't format, peak, steps, tolerance or a piece ({pieces})",
+    }
   }
 
   var given = Parameters.parse(words)

@@ -53,7 +53,8 @@ test "a mistake in a line is explained" {
   expect complaint("peak 2") == "`peak` is given twice"
   expect complaint("steps") == "`steps` takes one value"
   expect complaint("format fit8") == "`format` is given twice"
-  expect complaint("cosine steps=4").starts_with("`cosine` isn't format, peak, steps or a piece (")
+  expect complaint("cosine steps=4")
+    .starts_with("`cosine` isn't format, peak, steps, tolerance or a piece (")
   expect complaint("constant steps=4") == "`value=` is missing"
   expect complaint("constant steps=4 1") == "expected NAME=VALUE, but found `1`"
   expect complaint("constant steps=4 value=1 value=1") == "`value` is given twice"
@@ -70,6 +71,32 @@ test "a mistake in a format is explained" {
   expect complaint("format {format}")
     == "`format` has to be UQm.n, with n at most 64 and m + n from 1 to 128, "
       + "or fitW, with W from 1 to 128, but is `{format}`"
+}
+
+test "a tolerance is optional, may be on any line, and has an `above` of 0 by default" {
+  phase = "constant steps=4 value=1\n"
+  expect parse(header + phase).tolerance is none
+  expect parse("tolerance 1/9\n" + header + phase).tolerance
+    == Tolerance.of(Fraction.of(1, 9), Fraction.of(0, 1))
+  expect parse(header + phase + "tolerance 1/9 above=7/2").tolerance
+    == Tolerance.of(Fraction.of(1, 9), Fraction.of(7, 2))
+}
+
+test "a tolerance has a share, and then only `above=`" {
+  rest = each("", "0.1 0.2", "0.1 above", "0.1 below=1", "0.1 above=1 above=1", "above=1 0.1")
+  expect complaint("tolerance {rest}") == "`tolerance` takes a share, and then `above=` or nothing"
+}
+
+test "a mistake in a tolerance is explained" {
+  number = "has to be a number with no sign, such as 2, 1/3, 0.001 or 3e-4"
+  expect complaint("tolerance 1") == "`tolerance` has to be below 1, but is `1`"
+  expect complaint("tolerance 1%") == "`tolerance` {number}, but is `1%`"
+  expect complaint("tolerance above=0") == "`tolerance` {number}, but is `above=0`"
+  expect complaint("tolerance 0 above=") == "`above` {number}, but is ``"
+  expect parse("tolerance 0\n{header}tolerance 0") fails Mistake {
+    line: 5,
+    message: "`tolerance` is given twice",
+  }
 }
 
 test "a mistake in the whole file is explained" {

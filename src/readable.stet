@@ -88,6 +88,15 @@ pub fn explain(rejection: Rejection, schedule: Schedule) -> Text {
     :overflows_format =>
       "overflows {format.name()}, which holds values below 2^{format.integer_bits}"
     :exceeds_peak => "exceeds the declared peak"
+    :too_coarse(needed_bits) => {
+      needed: Text = if needed_bits is some(bits) {
+        bits.with_noun("fraction bit", "fraction bits")
+      } else {
+        "more than 64 fraction bits"
+      }
+
+      "is too coarse in {format.name()}; the tolerance needs {needed}"
+    }
   }
 
   keyword = schedule.phases[rejection.phase_index].piece.kind().keyword

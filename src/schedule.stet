@@ -4,12 +4,14 @@ import ./exact { ratio }
 import ./fixed_point { Format }
 import ./fraction { Fraction }
 import ./phase { Count, Phase }
+import ./tolerance { Tolerance }
 
 pub type Schedule {
   pub readonly format: Format,
   pub readonly peak: Fraction,
   pub readonly steps: Count,
   pub readonly phases: List<Phase>,
+  pub readonly tolerance: Tolerance?,
 }
   claim @steps == total_steps(@phases)
 
@@ -28,21 +30,29 @@ pub spec fn Schedule.is_within_peak(self, entry: Int) -> Bool {
   ratio(entry, big.power(2, @format.fraction_bits)).is_at_most(@peak.value())
 }
 
+pub spec fn Schedule.is_too_coarse(self, phase: Phase, step: Int) -> Bool {
+  @tolerance is some(tolerance) and tolerance.is_too_coarse(phase, step, @format.fraction_bits)
+}
+
 pub fn Schedule.new(
   format: Format,
   take peak: Fraction,
   steps: Count,
   take phases: List<Phase>,
+  take tolerance: Tolerance? = none,
 ) -> Schedule {
   claim succeeds == (steps == total_steps(old phases))
   claim if succeeds {
-    result.format == format and result.peak == old peak and result.phases == old phases
+    result.format == format
+      and result.peak == old peak
+      and result.phases == old phases
+      and result.tolerance == old tolerance
   }
 
   var in_phases: i128 = 0
   for phase in phases { in_phases += phase.steps }
   if in_phases != steps { fail StepsMismatch { declared: steps, in_phases } }
-  Schedule { format, peak, steps, phases }
+  Schedule { format, peak, steps, phases, tolerance }
 }
 
 // So an entry can be compared with the peak without any fractions.

@@ -80,6 +80,14 @@ pub spec fn rejection_text(rejection: Rejection, schedule: Schedule) -> [u8] {
       :overflows_format =>
         "overflows " + format_name(format) + ", which holds values below 2^{format.integer_bits}"
       :exceeds_peak => "exceeds the declared peak"
+      :too_coarse(needed_bits) => "is too coarse in "
+        + format_name(format)
+        + "; the tolerance needs "
+        + if needed_bits is some(bits) {
+          counted(bits, "fraction bit", "fraction bits")
+        } else {
+          "more than 64 fraction bits"
+        }
     }
 }
 
