@@ -97,4 +97,4 @@ They assume the claims of Stet's own libraries, including its big integers. They
 - That a link or another spelling is seen to be the same file. That's checked as a run starts, so a file that's moved during the run could get past it, as does a link to an output that doesn't exist yet.
 - That no input causes a panic or a hang.
 
-test/reference.py runs the built program on 1,300 random schedules, and compares every byte of the table, the listing, the report and any rejection with what Python's exact fractions give. It fails unless they've included each word size, formats with no fraction bits or no integer bits, and entries of all 128 bits. test/long_run.py runs two million steps. It checks the report, the warmup and a sample of the decays' entries, and that the whole listing matches the table.
+test/reference.py runs the built program on 2,000 random schedules, and compares every byte of the table, the listing, the report and any rejection with what Python's exact fractions give. It fails unless they've included each word size, formats with no fraction bits or no integer bits, and entries of all 128 bits. test/long_run.py runs two million steps. It checks the report, the warmup and a sample of the decays' entries, and that the whole listing matches the table.

@@ -7,15 +7,18 @@ import math
 import os
 import random
 import subprocess
+import sys
 from collections import namedtuple
 from decimal import Decimal, localcontext
 from fractions import Fraction
 from pathlib import Path
 
 Phase = namedtuple("Phase", "keyword parameters values")
+Tolerance = namedtuple("Tolerance", "share above")
 Outcome = namedtuple("Outcome", "exit_code stdout stderr table listing")
 OLD_TABLE, OLD_LISTING = b"old table", b"old listing"
 
+sys.set_int_max_str_digits(0)  # A tolerance may be the exact loss of a long power.
 rng = random.Random(1)
 reached = set()  # The cases that the random schedules have covered.
 
@@ -76,7 +79,24 @@ def exact_decimal(entry, scale):
         return f"{(Decimal(entry) / scale).normalize():f}"
 
 
-def expected_outcome(integer_bits, fraction_bits, peak, phases):
+def shortfall(value, fraction_bits):
+    return value - Fraction(math.floor(value * 2**fraction_bits), 2**fraction_bits)
+
+
+def is_too_coarse(value, fraction_bits, tolerance):
+    return value > tolerance.above and shortfall(value, fraction_bits) > tolerance.share * value
+
+
+def needed_bits(phases, tolerance):
+    for bits in range(65):
+        if not any(is_too_coarse(value, bits, tolerance) for phase in phases for value in phase.values):
+            reached.add("needs one bit" if bits == 1 else "needs several bits")
+            return counted(bits, "fraction bit", "fraction bits")
+    reached.add("needs too many bits")
+    return "more than 64 fraction bits"
+
+
+def expected_outcome(integer_bits, fraction_bits, peak, tolerance, phases):
     name = f"UQ{integer_bits}.{fraction_bits}"
     bits, scale = integer_bits + fraction_bits, 2**fraction_bits
     hex_digits = (bits + 3) // 4
@@ -87,10 +107,15 @@ def expected_outcome(integer_bits, fraction_bits, peak, phases):
         listed.append(f"// {headings[-1]}")
         for step_in_phase, value in enumerate(values):
             entry, step = math.floor(value * scale), len(entries)
-            if entry >= 2**bits or Fraction(entry, scale) > peak:
+            problem = None
+            if entry >= 2**bits:
+                problem = f"overflows {name}, which holds values below 2^{integer_bits}"
+            elif Fraction(entry, scale) > peak:
                 problem = "exceeds the declared peak"
-                if entry >= 2**bits:
-                    problem = f"overflows {name}, which holds values below 2^{integer_bits}"
+            elif tolerance and is_too_coarse(value, fraction_bits, tolerance):
+                problem = f"is too coarse in {name}; the tolerance needs {needed_bits(phases, tolerance)}"
+                reached.add(f"a {keyword} that's too coarse")
+            if problem:
                 which, where = "later" if number > 1 else "first", "inside" if step_in_phase else "at"
                 reached.add(f"{problem.split()[0]} {where} a {which} phase")
                 message = f"schedtab: in: step {step}, in phase {number} ({keyword}), {problem}\n"
@@ -121,6 +146,10 @@ def expected_outcome(integer_bits, fraction_bits, peak, phases):
         "one underflow": len(lost) == 1,
         "a thousand underflows": len(lost) >= 1000,
         "true zeros beside lost ones": 0 < len(lost) < entries.count(0),
+        "a loss of exactly the share": tolerance and tolerance.share > 0 and any(
+            value > tolerance.above and shortfall(value, fraction_bits) == tolerance.share * value
+            for phase in phases for value in phase.values),
+        "an excused underflow": tolerance and lost,
         "one entry": len(entries) == 1,
         "a long phase": any(len(phase.values) >= 1000 for phase in phases),
     }.items() if holds)
@@ -148,7 +177,19 @@ def actual_outcome(schedule):
     return Outcome(run.returncode, run.stdout, run.stderr, Path("bin").read_bytes(), Path("hex").read_bytes())
 
 
-def check_random_schedule():
+def random_tolerance(values, fraction_bits):
+    """Returns a tolerance and its line. It's often just what the values need, or just too tight."""
+    hair = 1 - Fraction(1, 10**rng.choice([2, 60]))
+    above = rng.choice([0, rng.choice(values), rng.choice(values) * hair, min(values), constant(1)])
+    judged = [value for value in values if value > Fraction(above)]
+    losses = [shortfall(value, fraction_bits) / value for value in judged]
+    worst = max((loss for loss in losses if loss < 1), default=0)
+    share = rng.choice([worst, worst, worst * hair, 0, "1/100", "0.5", "1e-9"])
+    line = f"tolerance {share}" + (f" above={above}" if above else "")
+    return Tolerance(Fraction(share), Fraction(above)), line
+
+
+def check_random_schedule(has_tolerance):
     fraction_bits = rng.choice([0, 0, 1, 8, 15, 31, 32, 63, 64, rng.randint(0, 64)])
     fewest, most = 0 if fraction_bits else 1, 128 - fraction_bits
     integer_bits = rng.choice([fewest, fewest, 1, 2, 64, most, rng.randint(fewest, most)])
@@ -169,28 +210,38 @@ def check_random_schedule():
     top, scale = math.floor(max(values) * 2**fraction_bits), 2**fraction_bits
     just_enough, just_short = Fraction(top, scale), Fraction(max(top * 1000 - 1, 0), scale * 1000)
     peak = rng.choice([max(values), max(values), just_enough, just_short, level(below, shrink)])
-    schedule = lines_of([
+    lines = [
         f"format {written_format}",
         f"peak {peak}",
         f"steps {len(values)}",
         *(f"{phase.keyword} {phase.parameters}" for phase in phases),
-    ])
+    ]
+    tolerance = None
+    if has_tolerance:
+        tolerance, line = random_tolerance(values, fraction_bits)
+        lines.insert(rng.randint(0, len(lines)), line)
+    schedule = lines_of(lines)
 
-    expected = expected_outcome(integer_bits, fraction_bits, Fraction(peak), phases)
+    expected = expected_outcome(integer_bits, fraction_bits, Fraction(peak), tolerance, phases)
     for part, got, wanted in zip(Outcome._fields, actual_outcome(schedule), expected):
         assert got == wanted, f"{schedule.decode()}{part} is {got!r:.600}\nand not {wanted!r:.600}"
 
 
-for _ in range(1300):
-    check_random_schedule()
+for has_tolerance in [False] * 1300 + [True] * 700:
+    check_random_schedule(has_tolerance)
 
 wanted_cases = {
     *(f"{width}-byte words" for width in [1, 2, 4, 8, 16]),
     *(f"{problem} {where} a {which} phase"
-      for problem in ["overflows", "exceeds"] for where in ["at", "inside"] for which in ["first", "later"]),
+      for problem in ["overflows", "exceeds", "is"]
+      for where in ["at", "inside"] for which in ["first", "later"]),
     "no fraction bits", "no integer bits", "a value above 2^64", "an entry of 128 bits",
     "a peak of 0", "one entry", "a long phase", "negative integer bits",
     "fitted to nothing", "fitted to 64 bits", "fitted to fewer bits",
     "one underflow", "a thousand underflows", "true zeros beside lost ones",
+    *(f"a {keyword} that's too coarse"
+      for keyword in ["warmup", "constant", "step-decay", "polynomial-decay", "inverse-time-decay"]),
+    "needs one bit", "needs several bits", "needs too many bits",
+    "a loss of exactly the share", "an excused underflow",
 }
 assert reached == wanted_cases, f"no schedule had {wanted_cases - reached}"
