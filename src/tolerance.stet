@@ -66,11 +66,26 @@ pub fn Tolerance.first_coarse_step(self, curve: Curve, start: Size) -> Size? {
   claim every step in start..(result else phase.steps) { not @is_too_coarse(phase, step, bits) }
 
   (first, end) = @steps_at_risk(curve)
-  for step in max(start, first)..end {
-    if curve.exceeds(step, @most_for(curve.entry(step), curve.fraction_bits)) { return step }
-  }
+  @search(curve, max(start, first), end)
+}
 
-  none
+// If the lowest entry in a range would do for its highest value, then no step in it is too coarse.
+// That settles a long run of one entry at once. Any other range is searched in halves.
+fn Tolerance.search(self, curve: Curve, first: Size, end: Size) -> Size? {
+  spec phase = curve.phase
+  spec bits = curve.fraction_bits
+  require end <= curve.phase.steps
+  proved require every step in first..end { phase.is_above(step, @above.value()) }
+  claim if result is some(step) { first <= step < end and @is_too_coarse(phase, step, bits) }
+  claim every step in first..(result else end) { not @is_too_coarse(phase, step, bits) }
+  decreases end - first
+
+  if first >= end { return none }
+  (lowest, highest) = if curve.phase.is_rising() { (first, end - 1) } else { (end - 1, first) }
+  if not curve.exceeds(highest, @most_for(curve.entry(lowest), curve.fraction_bits)) { return none }
+  if lowest == highest { return first }
+  middle = (first + end) / 2
+  @search(curve, first, middle) else @search(curve, middle, end)
 }
 
 // The range of steps whose values are greater than `above`, but not so great that even a whole

@@ -50,6 +50,14 @@ test "a decay that never quite reaches `to` isn't exact, and isn't excused by it
   expect first_coarse(within("0", above: "0.500000000000000000000000000001"), decay, 1) is none
 }
 
+test "a long run of one entry isn't tried a step at a time" {
+  most = Size.max_items()
+  expect first_coarse(within("0"), Phase(:step_decay(number("1e99"), number("1.0"), 1), most), 0)
+    is none
+  resting = Phase(:polynomial_decay(number("1"), number("1/2"), most), 1_000_000_000)
+  expect first_coarse(within("1e-999"), resting, 1) is none
+}
+
 test "the bits that are needed are the fewest that do for every phase" {
   expect within("0").needed_bits([constant("3")]) == 0
   expect within("0").needed_bits([constant("1/2"), constant("1/32"), constant("1/4")]) == 5
