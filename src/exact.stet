@@ -70,6 +70,12 @@ pub proof fn common_factor_cancels(factor: Int, numerator: Int, denominator: Int
   claim (factor * numerator).floor_div(factor * denominator) == numerator.floor_div(denominator)
 }
 
+pub proof fn scaling_keeps_order(factor: Int, a: Int, b: Int) {
+  require factor > 0
+
+  claim (factor * a <= factor * b) == (a <= b)
+}
+
 pub proof fn floor_keeps_order(lower: Ratio, higher: Ratio, bits: Int) {
   require lower.denominator > 0, higher.denominator > 0, lower.is_at_most(higher)
 
@@ -91,6 +97,18 @@ pub proof fn order_is_transitive(a: Ratio, b: Ratio, c: Ratio) {
   claim a.is_at_most(c)
 }
 
+pub proof fn sum_keeps_order(a: Ratio, lower: Ratio, higher: Ratio) {
+  require a.denominator > 0, lower.is_at_most(higher)
+
+  claim a.plus(lower).is_at_most(a.plus(higher))
+
+  scaling_keeps_order(
+    a.denominator * a.denominator,
+    lower.numerator * higher.denominator,
+    higher.numerator * lower.denominator,
+  )
+}
+
 pub proof fn product_keeps_order(a: Ratio, above_a: Ratio, b: Ratio, above_b: Ratio) {
   require a.numerator >= 0, above_a.denominator > 0, a.is_at_most(above_a)
   require b.numerator >= 0, above_b.denominator > 0, b.is_at_most(above_b)
@@ -105,4 +123,42 @@ pub proof fn exponents_add(base: Ratio, m: Int, n: Int) {
 
   big.exponents_add(base.numerator, m, n)
   big.exponents_add(base.denominator, m, n)
+}
+
+pub proof fn another_bit_loses_nothing(number: Ratio, bits: Int) {
+  require number.denominator > 0, bits >= 0
+
+  claim 2 * number.scaled_floor(bits) <= number.scaled_floor(bits + 1)
+
+  scaled_floor_is_the_floor(number, bits)
+  scaled_floor_is_the_floor(number, bits + 1)
+  prove big.power(2, bits + 1) == 2 * big.power(2, bits)
+}
+
+pub proof fn power_keeps_order(lower: Ratio, higher: Ratio, exponent: Int) {
+  require lower.numerator >= 0, lower.denominator > 0, higher.denominator > 0
+  require lower.is_at_most(higher)
+
+  claim lower.to_the(exponent).is_at_most(higher.to_the(exponent))
+
+  if exponent > 0 {
+    power_keeps_order(lower, higher, exponent - 1)
+    big.power_is_nonnegative(lower.numerator, exponent - 1)
+    product_keeps_order(lower, higher, lower.to_the(exponent - 1), higher.to_the(exponent - 1))
+  }
+}
+
+pub proof fn powers_fall(base: Ratio, fewer: Int, more: Int) {
+  require 0 <= base.numerator <= base.denominator, base.denominator > 0, 0 <= fewer <= more
+
+  claim base.to_the(more).is_at_most(base.to_the(fewer))
+
+  // The extra factors come to at most 1.
+  extra = base.to_the(more - fewer)
+  power_keeps_order(base, whole(1), more - fewer)
+  prove big.power(1, more - fewer) == 1
+  exponents_add(base, fewer, more - fewer)
+  big.power_is_nonnegative(base.numerator, fewer)
+  big.power_is_nonnegative(base.numerator, more - fewer)
+  product_keeps_order(base.to_the(fewer), base.to_the(fewer), extra, whole(1))
 }

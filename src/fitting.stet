@@ -23,8 +23,17 @@ pub fn choose_format(width: Width, phases: [Phase]) -> Format {
   claim is_fitted(result, width, phases)
 
   var bits: FractionBits = 64
-  for phase in phases {
-    while bits > 0 and overflows(phase, width, bits) { bits -= 1 }
+  for index, phase in phases {
+    invariant bits == 0 or all_fit(phases[..index], width, bits)
+    invariant every more in bits + 1..=64 { not all_fit(phases, width, more) }
+
+    while bits > 0 and overflows(phase, width, bits) {
+      invariant bits == 0 or all_fit(phases[..index], width, bits)
+      invariant every more in bits + 1..=64 { not all_fit(phases, width, more) }
+
+      proof fewer_bits_fit(phases[..index], width, bits - 1)
+      bits -= 1
+    }
   }
 
   Format { integer_bits: width - bits, fraction_bits: bits }
@@ -34,5 +43,30 @@ fn overflows(phase: Phase, width: Width, fraction_bits: FractionBits) -> Bool {
   claim result == not fits(phase, width, fraction_bits)
 
   highest_step = if phase.is_rising() { phase.steps - 1 } else { 0 }
-  Curve(phase, fraction_bits).entry(highest_step).bit_length() > width
+  highest = Curve(phase, fraction_bits).entry(highest_step)
+  prove every step in 0..phase.steps {
+    phase.exact_entry(step, fraction_bits) <= highest.value()
+  } by {
+    phase.entries_are_in_order(step, highest_step, fraction_bits)
+  }
+
+  proof if highest.value() < big.power(2, width) { big.bit_size_at_most(highest.value(), width) }
+  proof big.bit_size_upper_bound(highest.value())
+  proof if big.bit_size(highest.value()) <= width {
+    big.power_of_two_is_monotonic(big.bit_size(highest.value()), width)
+  }
+
+  highest.bit_length() > width
+}
+
+proof fn fewer_bits_fit(phases: [Phase], width: Int, bits: Int) {
+  require bits >= 0, all_fit(phases, width, bits + 1)
+
+  claim all_fit(phases, width, bits)
+
+  prove every phase in phases { fits(phase, width, bits) } by {
+    prove every step in 0..phase.steps { phase.exact_entry(step, bits) < big.power(2, width) } by {
+      phase.entry_grows_with_bits(step, bits)
+    }
+  }
 }

@@ -1,8 +1,10 @@
 // The pieces that a schedule is made of, and the entry that each gives at a step.
+part direction
+
 import big { Nat }
 import ./exact { Ratio, ratio, whole }
 import ./fraction { Fraction }
-import ./span { Span, between, floor_is_exact }
+import ./span { Span, between, comparison_is_exact, floor_is_exact, value_rises_with_weight }
 
 pub type Count = Int where 1 <= it <= Size.max_items()
 
@@ -168,6 +170,15 @@ pub fn Curve.exceeds(self, step: Size, level: Fraction) -> Bool {
   require step < @phase.steps
   claim result == @phase.is_above(step, level.value())
 
+  proof value_follows_weight(@phase, step)
+  proof comparison_is_exact(
+    @span,
+    @phase.piece.low(),
+    @phase.piece.high(),
+    @fraction_bits,
+    @phase.weight(step),
+    level.value(),
+  )
   (base, exponent) = @phase.weight_as_power(step)
   limit = Fraction(level.numerator.shl(@fraction_bits), level.denominator)
   @span.exceeds_at_power(base, exponent, limit)
@@ -183,7 +194,14 @@ pub fn Curve.crossing(self, level: Fraction) -> Size {
 
   var low: Size = 0, high: Size = @phase.steps
   while low < high {
+    invariant low <= high <= @phase.steps
+    invariant every step in 0..low { @phase.is_above(step, level.value()) != @phase.is_rising() }
+    invariant every step in high..@phase.steps {
+      @phase.is_above(step, level.value()) == @phase.is_rising()
+    }
+
     middle = (low + high) / 2
+    proof @phase.crosses_once(middle, level.value())
     if @exceeds(middle, level) == @phase.is_rising() { high = middle } else { low = middle + 1 }
   }
 

@@ -108,3 +108,47 @@ pub proof fn floor_is_exact(span: Span, low: Ratio, high: Ratio, bits: Int, weig
   prove value.denominator == low.denominator * denominator
   exact.common_factor_cancels(low.denominator, numerator, denominator)
 }
+
+pub proof fn comparison_is_exact(
+  span: Span,
+  low: Ratio,
+  high: Ratio,
+  bits: Int,
+  weight: Ratio,
+  level: Ratio,
+) {
+  require span.joins(low, high, bits)
+  require low.denominator > 0, high.denominator > 0, weight.denominator > 0
+
+  spec scale = big.power(2, bits)
+
+  claim span.value_at(weight).is_at_most(ratio(level.numerator * scale, level.denominator))
+    == between(low, high, weight).is_at_most(level)
+
+  scaled = span.value_at(weight)
+  value = between(low, high, weight)
+  prove value.numerator * scale == low.denominator * scaled.numerator
+  prove value.denominator == low.denominator * scaled.denominator
+  exact.scaling_keeps_order(
+    low.denominator,
+    scaled.numerator * level.denominator,
+    level.numerator * scale * scaled.denominator,
+  )
+  exact.scaling_keeps_order(
+    scale,
+    value.numerator * level.denominator,
+    level.numerator * value.denominator,
+  )
+}
+
+pub proof fn value_rises_with_weight(low: Ratio, high: Ratio, lower: Ratio, higher: Ratio) {
+  require low.denominator > 0, high.denominator > 0, low.is_at_most(high)
+  require lower.numerator >= 0, lower.denominator > 0, higher.denominator > 0
+  require lower.is_at_most(higher)
+
+  claim between(low, high, lower).is_at_most(between(low, high, higher))
+
+  rise = high.minus(low)
+  exact.product_keeps_order(rise, rise, lower, higher)
+  exact.sum_keeps_order(low, rise.times(lower), rise.times(higher))
+}

@@ -39,8 +39,20 @@ pub fn find(compiled: Table) -> Underflow? {
 
   var count: Size = 0, first_step: Size = 0
   for index, phase in compiled.schedule.phases {
+    invariant is_summary(count, first_step, lost_before_phase(compiled.schedule, index))
+
     start = compiled.starts[index]
     for step in 0..phase.steps {
+      invariant is_summary(
+        count,
+        first_step,
+        lost_before_phase(compiled.schedule, index)
+          + lost_in_phase(phase, start, step, compiled.schedule.format.fraction_bits),
+      )
+
+      proof one_more_step(phase, start, step, compiled.schedule.format.fraction_bits)
+      prove compiled.entries[start + step].value()
+        == phase.exact_entry(step, compiled.schedule.format.fraction_bits)
       if compiled.entries[start + step] == u128.zero and not phase.is_zero_at(step) {
         if count == 0 { first_step = start + step }
         count += 1
@@ -49,4 +61,18 @@ pub fn find(compiled: Table) -> Underflow? {
   }
 
   if count == 0 { none } else { Underflow { count, first_step } }
+}
+
+spec fn is_summary(count: Int, first_step: Int, lost: [Int]) -> Bool {
+  count == lost.size and (count == 0 or first_step == lost[0])
+}
+
+proof fn one_more_step(phase: Phase, start: Int, step: Int, bits: Int) {
+  require step >= 0
+
+  claim lost_in_phase(phase, start, step + 1, bits)
+    == lost_in_phase(phase, start, step, bits)
+      + if is_lost(phase, step, bits) { [start + step] } else { [] }
+
+  range_list_join(start, start + step, start + step + 1)
 }
