@@ -3,6 +3,7 @@ import u128 { U128 }
 import ./fixed_point { FractionBits }
 import ./phase { Curve, Phase }
 import ./schedule { Schedule }
+import ./tolerance { Tolerance }
 
 pub type Table {
   pub readonly schedule: Schedule,
@@ -35,6 +36,17 @@ pub proof fn Table.warmup_never_decreases(self, index: Int, step: Int) {
   claim @entries[step - 1].value() <= @entries[step].value()
 
   @schedule.phases[index].warmup_never_falls(step - @starts[index], @schedule.format.fraction_bits)
+}
+
+// With a tolerance, training never stalls on an entry of 0 at a step that `above` doesn't excuse.
+pub proof fn Table.tolerance_prevents_underflow(self, tolerance: Tolerance, index: Int, step: Int) {
+  require @schedule.tolerance == tolerance
+  require 0 <= index < @starts.size, 0 <= step < @schedule.phases[index].steps
+  require @schedule.phases[index].is_above(step, tolerance.above.value())
+
+  claim @entries[@starts[index] + step].value() > 0
+
+  tolerance.zero_is_too_coarse(@schedule.phases[index], step, @schedule.format.fraction_bits)
 }
 
 spec fn is_exact(entries: [U128], start: Int, phase: Phase, fraction_bits: Int) -> Bool {

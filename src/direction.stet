@@ -93,8 +93,11 @@ proof fn Phase.crosses_once(self, at: Int, level: Ratio) {
 pub proof fn Phase.entry_grows_with_bits(self, step: Int, bits: Int) {
   require 0 <= step < @steps, bits >= 0
 
-  claim 0 <= 2 * @exact_entry(step, bits) <= @exact_entry(step, bits + 1)
+  claim 0
+    <= 2 * @exact_entry(step, bits)
+    <= @exact_entry(step, bits + 1)
+    <= 2 * @exact_entry(step, bits) + 1
 
   @value_is_a_fraction(step)
-  exact.another_bit_loses_nothing(@exact_value(step), bits)
+  exact.another_bit_doubles_the_floor(@exact_value(step), bits)
 }

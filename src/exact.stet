@@ -125,10 +125,12 @@ pub proof fn exponents_add(base: Ratio, m: Int, n: Int) {
   big.exponents_add(base.denominator, m, n)
 }
 
-pub proof fn another_bit_loses_nothing(number: Ratio, bits: Int) {
+pub proof fn another_bit_doubles_the_floor(number: Ratio, bits: Int) {
   require number.denominator > 0, bits >= 0
 
-  claim 2 * number.scaled_floor(bits) <= number.scaled_floor(bits + 1)
+  claim 2 * number.scaled_floor(bits)
+    <= number.scaled_floor(bits + 1)
+    <= 2 * number.scaled_floor(bits) + 1
 
   scaled_floor_is_the_floor(number, bits)
   scaled_floor_is_the_floor(number, bits + 1)

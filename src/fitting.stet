@@ -19,6 +19,25 @@ pub spec fn is_fitted(format: Format, width: Int, phases: [Phase]) -> Bool {
     and every more in format.fraction_bits + 1..=64 { not all_fit(phases, width, more) }
 }
 
+// Unless a fitted format has all 64 fraction bits, some entry needs the top bit of its width.
+pub proof fn top_bit_is_used(format: Format, width: Width, phases: [Phase]) {
+  require is_fitted(format, width, phases), format.fraction_bits < 64
+
+  claim not all_fit(phases, width - 1, format.fraction_bits)
+
+  bits = format.fraction_bits
+  prove not all_fit(phases, width, bits + 1)
+  prove every phase in phases {
+    if fits(phase, width - 1, bits) { fits(phase, width, bits + 1) }
+  } by {
+    prove every step in 0..phase.steps {
+      phase.exact_entry(step, bits + 1) < big.power(2, width)
+    } by {
+      phase.entry_grows_with_bits(step, bits)
+    }
+  }
+}
+
 pub fn choose_format(width: Width, phases: [Phase]) -> Format {
   claim is_fitted(result, width, phases)
 

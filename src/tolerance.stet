@@ -281,3 +281,12 @@ proof fn Tolerance.another_bit_does_no_harm(self, phase: Phase, end: Int, bits: 
     @step_stays_fine(phase, step, bits)
   }
 }
+
+pub proof fn Tolerance.zero_is_too_coarse(self, phase: Phase, step: Int, bits: Int) {
+  require 0 <= step < phase.steps, phase.is_above(step, @above.value())
+
+  claim if phase.exact_entry(step, bits) == 0 { @is_too_coarse(phase, step, bits) }
+
+  phase.value_is_a_fraction(step)
+  @coarse_is_above_the_most(phase, step, bits)
+}
