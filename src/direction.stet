@@ -14,13 +14,6 @@ pub proof fn Phase.value_is_a_fraction(self, step: Int) {
   claim @exact_value(step).numerator >= 0 and @exact_value(step).denominator > 0
 
   value_follows_weight(self, step)
-  match @piece {
-    :step_decay(_, factor, interval) =>
-      big.power_is_nonnegative(factor.value().numerator, step / interval)
-    :polynomial_decay(_, _, power) => big.power_is_nonnegative(@steps - step, power)
-    else => {}
-  }
-
   prove @weight(step).numerator >= 0
   prove @piece.high().minus(@piece.low()).numerator >= 0
 }
@@ -46,7 +39,6 @@ pub proof fn Phase.values_are_in_order(self, lower: Int, higher: Int) {
   claim @exact_value(lower).is_at_most(@exact_value(higher))
 
   @value_is_a_fraction(lower)
-  @value_is_a_fraction(higher)
   value_follows_weight(self, lower)
   value_follows_weight(self, higher)
   @weights_are_in_order(lower, higher)
@@ -68,9 +60,6 @@ pub proof fn Phase.stays_above(self, lower: Int, higher: Int, level: Ratio) {
   claim if @is_above(lower, level) { @is_above(higher, level) }
 
   @values_are_in_order(lower, higher)
-  if not @is_above(higher, level) {
-    exact.order_is_transitive(@exact_value(lower), @exact_value(higher), level)
-  }
 }
 
 // Which side of a level one step is on settles it for all of the steps to one side.
@@ -86,6 +75,7 @@ proof fn Phase.crosses_once(self, at: Int, level: Ratio) {
   claim every step in 0..@steps {
     if @is_no_higher(step, at) and @is_above(step, level) { @is_above(at, level) }
   } by {
+    // This is the same fact, with the two steps swapped.
     @stays_above(step, at, level)
   }
 }

@@ -101,12 +101,6 @@ pub proof fn sum_keeps_order(a: Ratio, lower: Ratio, higher: Ratio) {
   require a.denominator > 0, lower.is_at_most(higher)
 
   claim a.plus(lower).is_at_most(a.plus(higher))
-
-  scaling_keeps_order(
-    a.denominator * a.denominator,
-    lower.numerator * higher.denominator,
-    higher.numerator * lower.denominator,
-  )
 }
 
 pub proof fn product_keeps_order(a: Ratio, above_a: Ratio, b: Ratio, above_b: Ratio) {
@@ -145,7 +139,6 @@ pub proof fn power_keeps_order(lower: Ratio, higher: Ratio, exponent: Int) {
 
   if exponent > 0 {
     power_keeps_order(lower, higher, exponent - 1)
-    big.power_is_nonnegative(lower.numerator, exponent - 1)
     product_keeps_order(lower, higher, lower.to_the(exponent - 1), higher.to_the(exponent - 1))
   }
 }
@@ -158,9 +151,6 @@ pub proof fn powers_fall(base: Ratio, fewer: Int, more: Int) {
   // The extra factors come to at most 1.
   extra = base.to_the(more - fewer)
   power_keeps_order(base, whole(1), more - fewer)
-  prove big.power(1, more - fewer) == 1
   exponents_add(base, fewer, more - fewer)
-  big.power_is_nonnegative(base.numerator, fewer)
-  big.power_is_nonnegative(base.numerator, more - fewer)
   product_keeps_order(base.to_the(fewer), base.to_the(fewer), extra, whole(1))
 }

@@ -26,7 +26,6 @@ pub proof fn top_bit_is_used(format: Format, width: Width, phases: [Phase]) {
   claim not all_fit(phases, width - 1, format.fraction_bits)
 
   bits = format.fraction_bits
-  prove not all_fit(phases, width, bits + 1)
   prove every phase in phases {
     if fits(phase, width - 1, bits) { fits(phase, width, bits + 1) }
   } by {
@@ -43,12 +42,10 @@ pub fn choose_format(width: Width, phases: [Phase]) -> Format {
 
   var bits: FractionBits = 64
   for index, phase in phases {
-    invariant bits == 0 or all_fit(phases[..index], width, bits)
     invariant every more in bits + 1..=64 { not all_fit(phases, width, more) }
 
     while bits > 0 and overflows(phase, width, bits) {
       invariant bits == 0 or all_fit(phases[..index], width, bits)
-      invariant every more in bits + 1..=64 { not all_fit(phases, width, more) }
 
       proof fewer_bits_fit(phases[..index], width, bits - 1)
       bits -= 1
@@ -70,7 +67,6 @@ fn overflows(phase: Phase, width: Width, fraction_bits: FractionBits) -> Bool {
   }
 
   proof if highest.value() < big.power(2, width) { big.bit_size_at_most(highest.value(), width) }
-  proof big.bit_size_upper_bound(highest.value())
   proof if big.bit_size(highest.value()) <= width {
     big.power_of_two_is_monotonic(big.bit_size(highest.value()), width)
   }

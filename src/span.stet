@@ -134,11 +134,6 @@ pub proof fn comparison_is_exact(
     scaled.numerator * level.denominator,
     level.numerator * scale * scaled.denominator,
   )
-  exact.scaling_keeps_order(
-    scale,
-    value.numerator * level.denominator,
-    level.numerator * value.denominator,
-  )
 }
 
 pub proof fn value_rises_with_weight(low: Ratio, high: Ratio, lower: Ratio, higher: Ratio) {

@@ -44,18 +44,17 @@ pub fn Tolerance.needed_bits(self, phases: [Phase]) -> FractionBits? {
   // Another bit never makes a step coarser, so the steps that have passed aren't tried again.
   var bits: FractionBits = 0
   for index, phase in phases {
-    invariant @is_met(phases[..index], bits)
     invariant every fewer in 0..bits { not @is_met(phases, fewer) }
 
     var start: Size = 0
     while @first_coarse_step(Curve(phase, bits), start) is some(step) {
       invariant @is_met(phases[..index], bits)
       invariant start <= phase.steps and @is_met_before(phase, start, bits)
-      invariant every fewer in 0..bits { not @is_met(phases, fewer) }
 
-      prove not @is_met(phases, bits)
       if bits == 64 { return none }
       proof @another_bit_does_no_harm(phase, step, bits)
+
+      // Nor does it harm the phases that are done.
       prove every earlier in phases[..index] {
         @is_met_before(earlier, earlier.steps, bits + 1)
       } by {
@@ -157,6 +156,7 @@ spec fn Tolerance.most(self, entry: Int, bits: Int) -> Ratio {
   ratio(entry * share.denominator, (share.denominator - share.numerator) * big.power(2, bits))
 }
 
+// At this value, one unit in the last place is exactly the share.
 spec fn Tolerance.safe_level(self, bits: Int) -> Ratio {
   ratio(@share.value().denominator, @share.value().numerator * big.power(2, bits))
 }
@@ -244,6 +244,7 @@ proof fn Tolerance.one_unit_is_within_share(self, value: Ratio, bits: Int) {
 
   claim value.is_at_most(@most(value.scaled_floor(bits), bits))
 
+  // The floor loses less than one unit, and the share of this value is more than that.
   exact.scaled_floor_is_the_floor(value, bits)
   exact.scaling_keeps_order(
     @share.value().denominator,

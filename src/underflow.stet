@@ -50,9 +50,6 @@ pub fn find(compiled: Table) -> Underflow? {
           + lost_in_phase(phase, start, step, compiled.schedule.format.fraction_bits),
       )
 
-      proof one_more_step(phase, start, step, compiled.schedule.format.fraction_bits)
-      prove compiled.entries[start + step].value()
-        == phase.exact_entry(step, compiled.schedule.format.fraction_bits)
       if compiled.entries[start + step] == u128.zero and not phase.is_zero_at(step) {
         if count == 0 { first_step = start + step }
         count += 1
@@ -65,14 +62,4 @@ pub fn find(compiled: Table) -> Underflow? {
 
 spec fn is_summary(count: Int, first_step: Int, lost: [Int]) -> Bool {
   count == lost.size and (count == 0 or first_step == lost[0])
-}
-
-proof fn one_more_step(phase: Phase, start: Int, step: Int, bits: Int) {
-  require step >= 0
-
-  claim lost_in_phase(phase, start, step + 1, bits)
-    == lost_in_phase(phase, start, step, bits)
-      + if is_lost(phase, step, bits) { [start + step] } else { [] }
-
-  range_list_join(start, start + step, start + step + 1)
 }
