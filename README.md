@@ -35,7 +35,7 @@ It exits with 1 if the schedule is rejected, 2 for a wrong command line or a sch
     inverse-time-decay  steps=1000  from=1e-5  rate=1/100
 
 - `format UQm.n` is unsigned, with m integer bits and n fraction bits. n is at most 64, and m + n is from 1 to 128. m may be negative: UQ-11.27 is a 16-bit format that holds values below 2^-11.
-- `format fitW`, with W from 1 to 128, chooses the W-bit format with the most fraction bits in which no entry overflows, or UQW.0 if there's none. Only the entries affect the choice, and all else is as if you had written that format.
+- `format fitW`, with W from 1 to 128, chooses the W-bit format with the most fraction bits, 64 at most, in which no entry overflows, or UQW.0 if there's none. Only the entries affect the choice, and all else is as if you had written that format.
 - `peak` is the value that no entry may exceed.
 - `steps` is the number of training steps. The phases, which run in the order written, have to add up to it.
 - `tolerance 1/100`, or `tolerance 1/100 above=1e-6`, is optional. A step is *too coarse* if its exact value is greater than `above`, which is 0 by default, and its entry falls short of that value by more than this share of it. The share has to be below 1, and `tolerance 0` asks for exact entries.
@@ -64,27 +64,30 @@ The **table** has no header. It's one little-endian word for each step, of the s
     00000000  // 0
     00000a10  // 1
 
-A million steps take about 0.3 seconds, or up to about 3 with large powers, such as a decay of 0.99999 at every step. Those take longer with entries of 128 bits (about 7 seconds) or a factor of many digits (about 17 for a hundred). The table is built in memory, at up to 32 bytes a step.
+A million steps take about 0.3 seconds, or up to about 3 with large powers, such as a decay of 0.99999 at every step. Those take longer with entries of 128 bits (about 7 seconds) or a factor of many digits (about 17 for a hundred). Fitting and a tolerance add little to that. The table is built in memory, at up to 32 bytes a step.
 
 ## What's proved, and what's tested
 
 ### Proved
 
 **Reading the schedule**
-- A schedule that's accepted has just the format, peak, step count and phases that its lines give, in order, and each parameter has the value that's written for it. src/grammar.stet says what the lines mean.
+- A schedule that's accepted has just the format, peak, step count, tolerance and phases that its lines give, in order, and each parameter has the value that's written for it. src/grammar.stet says what the lines mean.
+- A fitted format has the width that was asked for. No entry overflows it unless it has no fraction bits, and with any more, up to 64, some entry would. So unless it has all 64, some entry needs its top bit.
 - Every constant is read as exactly the number that it spells, and is refused only if it's malformed or its exponent is outside -9999 to 9999. src/notation.stet says how numbers are written.
 
 **The entries**
 - Every entry is the floor of the formula above, times 2^n. The formulas are stated in `Phase.exact_value`, in src/phase.stet.
 - No entry in a warmup is lower than the one before it.
-- No entry overflows the format or exceeds the declared peak. Each is checked as it's compiled, and compiling refuses a schedule only if one really would.
-- That refusal names the first such step, its phase and the right reason.
+- No entry overflows the format, exceeds the declared peak or is too coarse for the tolerance. Each is checked as it's compiled, and compiling refuses a schedule only if one really would. "Too coarse" is stated in `Tolerance.is_too_coarse`, in src/tolerance.stet.
+- That refusal names the first such step, its phase and the right reason. The fraction bits that it asks for are the fewest that meet the tolerance, and it says "more than 64" only if none up to 64 do.
+- With a tolerance, no step whose value is greater than `above` has an entry of 0.
 - There's exactly one entry for each step, and each phase begins when the earlier ones have had all their steps.
 
 **The outputs**
 - The binary table's bytes are one word for each step, which reads back as that step's entry.
 - Apart from its comment lines, the listing has one line for each step, which reads back as that step's entry and names that step.
 - The report gives the largest entry, exactly in both hex and decimal, and the first step that has it. Its format, its counts, and each phase's start, piece and length are the schedule's, as are those in the listing's comments. src/wording.stet has the text of both.
+- The report counts every step that was lost to 0, and no other, and names the first. It has that line only if there's such a step.
 - A run that succeeds prints that report, for the schedule in the file that it read, and nothing else.
 - Only the two outputs are written, and not until the whole schedule has compiled and the system has said that the three files differ.
 
@@ -97,4 +100,4 @@ They assume the claims of Stet's own libraries, including its big integers. They
 - That a link or another spelling is seen to be the same file. That's checked as a run starts, so a file that's moved during the run could get past it, as does a link to an output that doesn't exist yet.
 - That no input causes a panic or a hang.
 
-test/reference.py runs the built program on 2,000 random schedules, and compares every byte of the table, the listing, the report and any rejection with what Python's exact fractions give. It fails unless they've included each word size, formats with no fraction bits or no integer bits, and entries of all 128 bits. test/long_run.py runs two million steps. It checks the report, the warmup and a sample of the decays' entries, and that the whole listing matches the table.
+test/reference.py runs the built program on 2,000 random schedules, and compares every byte of the table, the listing, the report and any rejection with what Python's exact fractions give. It fails unless they've included each word size, formats with no fraction bits and with no or negative integer bits, entries of all 128 bits, fitted formats, underflows, a loss of exactly the tolerance, and each piece being too coarse. test/long_run.py runs two million steps. It checks the report, the warmup and a sample of the decays' entries, and that the whole listing matches the table. test/long_decay.py fits a million steps of decay, and checks every entry under one tolerance and the rejection under another.
