@@ -51,7 +51,10 @@ pub fn parse(text: Str) -> Schedule {
     words = content.words().list()
     prove lines[..index + 1].map(each => words_of(each))
       == lines[..index].map(each => words_of(each)) + [words]
-    draft.add_line(words) catch e { fail Mistake { line: index + 1, message: e.message } }
+    spec earlier = lines[..index].map(each => words_of(each))
+    draft.add_line(words, proof_only(earlier)) catch e {
+      fail Mistake { line: index + 1, message: e.message }
+    }
   }
 
   draft.finish()
@@ -81,7 +84,10 @@ spec fn Draft.follows(self, statements: [[[u8]]]) -> Bool {
     and describes_phases(statements, @phases)
 }
 
-fn Draft.add_line(edit self, words: [Str]) {
+fn Draft.add_line(edit self, words: [Str], earlier: ProofOnly<[[[u8]]]>) {
+  proved require @follows(earlier)
+  claim if succeeds { @follows(earlier + [words]) }
+
   match words {
     [] => {}
     ["format", text] => set_once(edit @format, "format", parse_format(text))
