@@ -1,12 +1,12 @@
 # Notes
 
 ## Open questions about the spec
-None.
+- Should `--scale` raise the peak too? The ticket wants to sweep a schedule upward without editing it, but doesn't name `peak`, and SPEC.md says that no entry exceeds the declared peak. So the peak stays as it's written, and a scale that lifts an entry above it is rejected. With `peak 3e-4` and a rate that reaches 3e-4, that's what `--scale 2` does. To sweep up to four times the rate, declare `peak 12e-4` once.
 
 ## Rules that must always hold
-1. Every entry is the floor of my schedule's exact value at that step, times two to the number of fraction bits.
+1. Every entry is rounded only once: it's the floor of my scale times my schedule's exact value at that step, times two to the number of fraction bits.
 2. During a warmup, no entry is lower than the one before it.
-3. No entry is above the peak that I declared.
+3. No entry is above the peak that I declared, whatever the scale.
 4. A schedule that overflows my format is rejected, and never wrapped or clamped.
 5. The table has exactly one entry for each training step.
 6. The report gives the table's real peak entry, and each phase begins where I said it does.
@@ -14,12 +14,15 @@ None.
 8. An accepted table has no step that's too coarse for my tolerance, and a step is called too coarse only if it really is.
 9. A fitted format wastes no bit: with one more fraction bit some entry would overflow, unless it already has 64.
 10. The report counts every step that was lost to 0, and no other.
+11. With `--scale 1`, or with no scale, every answer is that of my schedule as it's written.
 
 ## Other rules
 - Overflow and the peak are judged on entries. So a value that's a little above the peak passes if its floor isn't, and the peak itself needn't fit the format or be reached.
 - At one step, an overflow is reported before the peak, and the peak before the tolerance.
 - The tolerance and underflow are judged on exact values. A step that `above` excuses still counts as an underflow if it's lost to 0.
 - Fitting looks only at the steps that are run, so a warmup's `to` needn't fit. A schedule of zeros gets 64 fraction bits.
+- Only the scaled entries are judged. So a schedule that overflows or exceeds its peak as it's written may pass when it's scaled down.
+- A wrong `--scale` is reported before any file is looked at. If the option is repeated, only the last counts.
 - A format's numbers may have leading zeros, as in `fit08` or `UQ-04.12`. `-00` is refused like `-0`.
 - Phases may come in any order, and one needn't start at the value where the last ended.
 - Every parameter of a piece is required, and an unknown or repeated one is rejected.
