@@ -1,9 +1,10 @@
 // The pieces that a schedule is made of, and the entry that each gives at a step.
-part direction
+part direction, scaling
 
 import big { Nat }
 import ./exact { Ratio, ratio, whole }
 import ./fraction { Fraction }
+import ./scale { Scale }
 import ./span { Span, between, comparison_is_exact, floor_is_exact, value_rises_with_weight }
 
 pub type Count = Int where 1 <= it <= Size.max_items()

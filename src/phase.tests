@@ -58,3 +58,21 @@ test "a phase crosses a level where its exact value does, and a tie isn't above 
     expect Curve(Phase(piece, 8), fraction_bits).crossing(number(level)) == step
   }
 }
+
+test "a scale multiplies every step of each piece, before it's rounded" {
+  (tenth, half, one) = (number("0.1"), number("1/2"), number("1"))
+  cases: List<(Piece, List<Text>)> = [
+    (:warmup(tenth, half), ["4", "9", "14", "19"]),
+    (:constant(tenth), ["4", "4", "4", "4"]),
+    (:step_decay(tenth, half, 2), ["4", "4", "2", "2"]),
+    (:polynomial_decay(half, tenth, 2), ["24", "15", "9", "6"]),
+    (:inverse_time_decay(tenth, one), ["4", "2", "1", "1"]),
+  ]
+  triple = Scale.parse("3") else panic("the test's scale is valid")
+  for (piece, expected) in cases {
+    phase = Phase(piece, 4)
+    scaled = phase.scaled(triple)
+    expect entries(scaled.piece, scaled.steps, 4) == expected
+    expect phase.scaled(Scale.one()) == phase
+  }
+}
