@@ -55,6 +55,17 @@ A schedule is rejected if any entry would overflow the format, exceed the peak o
 
     step 2, in phase 1 (step-decay), is too coarse in UQ-11.19; the tolerance needs 23 fraction bits
 
+## Scaling a schedule
+
+`--scale K` multiplies the learning rate at every step by K, so one schedule serves a whole sweep:
+
+    tmp/main examples/small.schedule --table tmp/half.bin --listing tmp/half.hex --scale 1/2
+
+- K is written like any constant, and has to be greater than 0. It's 1 by default.
+- Each `from`, `to` and `value` is multiplied exactly, so an entry is still rounded only once. A phase keeps its steps, and its `factor`, `every`, `power` or `rate`.
+- A fitted format, the underflow line and the tolerance go by the scaled values. The outputs say nothing of the scale.
+- `peak` and `above` stay as they're written. A scale that lifts an entry above the peak is rejected, so **declare a peak that's high enough for the top of your sweep.** To run the schedule above at up to four times its rate, that's `peak 12e-4`.
+
 ## The outputs
 
 The **table** has no header. It's one little-endian word for each step, of the smallest size among 1, 2, 4, 8 and 16 bytes that holds the format. The **listing** has one entry on each line, with its step in a comment:

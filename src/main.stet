@@ -1,4 +1,4 @@
-// schedtab SCHEDULE --table FILE --listing FILE
+// schedtab SCHEDULE --table FILE --listing FILE [--scale K]
 must be proved
 
 import cli
@@ -10,16 +10,18 @@ import ./compiled { Table, compile }
 import ./grammar { describes }
 import ./parser
 import ./readable
+import ./scale { Scale }
 
 // Compiles a learning-rate schedule into a fixed-point table, and prints a report.
 data Options {
   schedule: cli.File,
   binary: cli.File,   // where to write the binary table
   listing: cli.File,  // where to write the hex listing
+  scale: Text = "1",  // multiply the learning rate by K, such as 2, 1/3 or 1e-2; `peak` stays
 }
 
 Options is cli.Cli {
-  schedule as "SCHEDULE", binary as "--table", listing as "--listing"
+  schedule as "SCHEDULE", binary as "--table", listing as "--listing", scale as "--scale K"
 }
 
 // The ways that a run can fail. Each one holds the message for the user.
@@ -57,7 +59,14 @@ fn check_files_differ(options: Options) {
   }
 }
 
-fn compile_file(file: cli.File) -> Table {
+fn parse_scale(text: Str) -> Scale {
+  Scale.parse(text) else {
+    expected = "a number greater than 0, such as 2, 1/3, 0.25 or 1e-2"
+    fail Failure.cannot_start("--scale has to be {expected}, but is `{text}`")
+  }
+}
+
+fn compile_file(file: cli.File, scale: Scale) -> Table {
   // The table is that of the schedule in this file.
   claim if succeeds {
     any io.read_text(path, _) returned text {
@@ -66,7 +75,7 @@ fn compile_file(file: cli.File) -> Table {
   }
 
   text = io.read_text(file.path()) catch e { fail Failure.cannot_start("{e}") }
-  schedule = parser.parse(text) catch mistake {
+  schedule = parser.parse(text, scale) catch mistake {
     line: Text = if mistake.line is some(number) { ":{number}" } else { "" }
     fail Failure.rejected("{file.text()}{line}: {mistake.message}")
   }
@@ -123,15 +132,16 @@ fn run(options: Options) {
 
   // `save` is given the table that was compiled, and the report is about that table.
   claim if succeeds {
-    any compile_file(file) returned compiled {
+    any compile_file(file, _) returned compiled {
       file == options.schedule
         and save(compiled, options) returned _
         and io.printed() == readable.report(compiled)
     }
   }
 
+  scale = parse_scale(options.scale)
   check_files_differ(options)
-  compiled = compile_file(options.schedule)
+  compiled = compile_file(options.schedule, scale)
   save(compiled, options) catch io.Error(e) { fail Failure.write_failed("{e}") }
   io.write_stdout(readable.report(compiled)) catch e {
     fail Failure.write_failed("the files were saved, but the report was lost: {e}")

@@ -8,6 +8,7 @@ import ./grammar {
 }
 import ./notation { read_whole }
 import ./phase { Count, Phase, Piece, PieceKind, WrongWay }
+import ./scale { Scale }
 import ./schedule { Schedule }
 import ./tolerance { Tolerance }
 
@@ -38,7 +39,7 @@ type Draft {
 // The NAME=VALUE words of a phase that haven't been read yet.
 type Parameters { unread: Map<Text, Text> }
 
-pub fn parse(text: Str) -> Schedule {
+pub fn parse(text: Str, scale: Scale = Scale.one()) -> Schedule {
   // What's accepted is read as it's written. That a valid schedule is accepted is only tested.
   claim if succeeds { describes(text.lines(), result) }
 
@@ -57,7 +58,7 @@ pub fn parse(text: Str) -> Schedule {
     }
   }
 
-  draft.finish()
+  draft.finish(scale)
 }
 
 // Whether the draft has all that these statements say, and nothing else.
@@ -104,16 +105,18 @@ fn set_once<T>(edit setting: T?, name: Str, take value: T) {
   setting = value
 }
 
-fn Draft.finish(self) -> Schedule {
+// Only the phases are scaled. The peak and the tolerance are limits, and stay as they're written.
+fn Draft.finish(self, scale: Scale) -> Schedule {
   choice = @format else fail missing_line("format")
   peak = @peak else fail missing_line("peak")
   steps = @steps else fail missing_line("steps")
+  phases = @phases.map(phase => phase.scaled(scale))
   format = match choice {
     :written(written) => written
-    :fitted(width) => fitting.choose_format(width, @phases)
+    :fitted(width) => fitting.choose_format(width, phases)
   }
 
-  Schedule(format, peak, steps, @phases, @tolerance) catch e {
+  Schedule(format, peak, steps, phases, @tolerance) catch e {
     fail Mistake {
       line: none,
       message: "`steps` is {e.declared}, but the phases add up to {e.in_phases}",

@@ -78,5 +78,12 @@ expect_text err 'the listing was lost'
 expect_exit 2 "$PROGRAM" in --table bin
 expect_text err listing
 
+# A sweep whose shell variable is empty mustn't compile the schedule as it's written.
+for option in '--scale' '--scale ""' '--scale='; do
+  expect_exit 2 sh -c '"$PROGRAM" in --table bin --listing hex '"$option"
+  expect_text err --scale
+done
+
 expect_exit 0 "$PROGRAM" --help
 expect_text out usage
+expect_text out '--scale K'
