@@ -1,5 +1,8 @@
 #!/usr/bin/env python3
-"""Fits a decay of 0.99999 at each of a million steps to 16 bits, and holds it to a tolerance."""
+"""Fits a decay of 0.99999 at each of a million steps to 16 bits, and holds it to a tolerance.
+
+The same decay, written at three times the rate and scaled by 1/3, has to give the same outputs.
+"""
 import os
 import subprocess
 from pathlib import Path
@@ -8,15 +11,15 @@ STEPS = 1_000_000
 GUARD_BITS = 200
 
 
-def run(tolerance):
+def run(tolerance, start="3e-4", options=()):
     Path("in").write_text(f"""
 format fit16
 peak 3e-4
 steps {STEPS}
 tolerance {tolerance}
-step-decay steps={STEPS} from=3e-4 factor=0.99999 every=1
+step-decay steps={STEPS} from={start} factor=0.99999 every=1
 """)
-    command = [os.environ["PROGRAM"], "in", "--table", "bin", "--listing", "hex"]
+    command = [os.environ["PROGRAM"], "in", "--table", "bin", "--listing", "hex", *options]
     return subprocess.run(command, capture_output=True, text=True, timeout=60)
 
 
@@ -40,6 +43,13 @@ assert accepted.stdout.splitlines() == [
     "phase 1 begins at step 0: step-decay, 1,000,000 steps",
 ], accepted
 assert Path("bin").read_bytes() == b"".join((value >> GUARD_BITS - 27).to_bytes(2, "little") for value in values)
+
+outputs = Path("bin").read_bytes(), Path("hex").read_bytes()
+Path("bin").unlink()
+Path("hex").unlink()
+scaled = run("1/100 above=1e-6", start="9e-4", options=["--scale", "1/3"])
+assert scaled.stdout == accepted.stdout, scaled
+assert (Path("bin").read_bytes(), Path("hex").read_bytes()) == outputs
 
 needed = next(bits for bits in range(65) if first_coarse_step(bits) is None)
 rejected = run("1/100")

@@ -168,11 +168,11 @@ def lines_of(lines):
     return "".join(f"{line}\n" for line in lines).encode()
 
 
-def actual_outcome(schedule):
+def actual_outcome(schedule, options):
     Path("in").write_bytes(schedule)
     Path("bin").write_bytes(OLD_TABLE)
     Path("hex").write_bytes(OLD_LISTING)
-    command = [os.environ["PROGRAM"], "in", "--table", "bin", "--listing", "hex"]
+    command = [os.environ["PROGRAM"], "in", "--table", "bin", "--listing", "hex", *options]
     run = subprocess.run(command, capture_output=True)
     return Outcome(run.returncode, run.stdout, run.stderr, Path("bin").read_bytes(), Path("hex").read_bytes())
 
@@ -189,7 +189,13 @@ def random_tolerance(values, fraction_bits):
     return Tolerance(Fraction(share), Fraction(above)), line
 
 
-def check_random_schedule(has_tolerance):
+def random_multiplier():
+    """Returns the text of a K for --scale."""
+    text = rng.choice(["1", "1/4", "0.5", "2", "4", "1/3", "1e-2", "1e-30", constant(1), constant(3)])
+    return text if Fraction(text) else random_multiplier()
+
+
+def check_random_schedule(has_tolerance, multiplier=None):
     fraction_bits = rng.choice([0, 0, 1, 8, 15, 31, 32, 63, 64, rng.randint(0, 64)])
     fewest, most = 0 if fraction_bits else 1, 128 - fraction_bits
     integer_bits = rng.choice([fewest, fewest, 1, 2, 64, most, rng.randint(fewest, most)])
@@ -200,6 +206,9 @@ def check_random_schedule(has_tolerance):
     below = rng.choice([1, 1, 3, 10**19, *(times << max(integer_bits, 0) for times in [1, 1, 2, 3])])
     shrink = max(-integer_bits, 0)
     phases = [random_phase(rng.choice([1, below]), shrink) for _ in range(rng.randint(1, 4))]
+    written_highest = max(value for phase in phases for value in phase.values)
+    if multiplier:
+        phases = [phase._replace(values=[Fraction(multiplier) * value for value in phase.values]) for phase in phases]
     values = [value for phase in phases for value in phase.values]
     written_format = f"UQ{integer_bits}.{fraction_bits}"
     if rng.random() < 0.25:
@@ -210,6 +219,8 @@ def check_random_schedule(has_tolerance):
     top, scale = math.floor(max(values) * 2**fraction_bits), 2**fraction_bits
     just_enough, just_short = Fraction(top, scale), Fraction(max(top * 1000 - 1, 0), scale * 1000)
     peak = rng.choice([max(values), max(values), just_enough, just_short, level(below, shrink)])
+    if multiplier and rng.random() < 0.2:
+        peak = written_highest
     lines = [
         f"format {written_format}",
         f"peak {peak}",
@@ -223,13 +234,28 @@ def check_random_schedule(has_tolerance):
     schedule = lines_of(lines)
 
     expected = expected_outcome(integer_bits, fraction_bits, Fraction(peak), tolerance, phases)
-    for part, got, wanted in zip(Outcome._fields, actual_outcome(schedule), expected):
-        assert got == wanted, f"{schedule.decode()}{part} is {got!r:.600}\nand not {wanted!r:.600}"
+    options = ["--scale", multiplier] if multiplier else []
+    for part, got, wanted in zip(Outcome._fields, actual_outcome(schedule, options), expected):
+        assert got == wanted, f"{options}\n{schedule.decode()}{part} is {got!r:.600}\nand not {wanted!r:.600}"
+
+    if multiplier and Fraction(multiplier) != 1:
+        way = "up" if Fraction(multiplier) > 1 else "down"
+        if expected.exit_code == 0 and top > 0:
+            reached.update(f"a {phase.keyword} scaled {way}" for phase in phases)
+        reached.update(case for case, holds in {
+            f"scaled {way} and fitted": written_format.startswith("fit") and expected.exit_code == 0,
+            f"scaled {way} and too coarse": b"too coarse" in expected.stderr,
+            "scaled past its peak": written_highest <= Fraction(peak) and b"exceeds" in expected.stderr,
+            "scaled under its peak": written_highest > Fraction(peak) and expected.exit_code == 0,
+        }.items() if holds)
 
 
 for has_tolerance in [False] * 1300 + [True] * 700:
     check_random_schedule(has_tolerance)
+for has_tolerance in [False, True] * 300:
+    check_random_schedule(has_tolerance, random_multiplier())
 
+keywords = ["warmup", "constant", "step-decay", "polynomial-decay", "inverse-time-decay"]
 wanted_cases = {
     *(f"{width}-byte words" for width in [1, 2, 4, 8, 16]),
     *(f"{problem} {where} a {which} phase"
@@ -239,9 +265,11 @@ wanted_cases = {
     "a peak of 0", "one entry", "a long phase", "negative integer bits",
     "fitted to nothing", "fitted to 64 bits", "fitted to fewer bits",
     "one underflow", "a thousand underflows", "true zeros beside lost ones",
-    *(f"a {keyword} that's too coarse"
-      for keyword in ["warmup", "constant", "step-decay", "polynomial-decay", "inverse-time-decay"]),
+    *(f"a {keyword} that's too coarse" for keyword in keywords),
     "needs one bit", "needs several bits", "needs too many bits",
     "a loss of exactly the share", "an excused underflow",
+    *(f"a {keyword} scaled {way}" for keyword in keywords for way in ["up", "down"]),
+    *(f"scaled {way} and {what}" for way in ["up", "down"] for what in ["fitted", "too coarse"]),
+    "scaled past its peak", "scaled under its peak",
 }
 assert reached == wanted_cases, f"no schedule had {wanted_cases - reached}"
