@@ -1,7 +1,8 @@
 // Compiles a schedule into its table. The claims on Table are the rules in NOTES.md.
 import u128 { U128 }
 import ./fixed_point { FractionBits }
-import ./phase { Curve, Phase }
+import ./phase { Curve, Phase, are_scaled }
+import ./scale { Scale }
 import ./schedule { Schedule }
 import ./tolerance { Tolerance }
 
@@ -27,6 +28,19 @@ pub type Table {
   claim every phase in @schedule.phases {
     every step in 0..phase.steps { not @schedule.is_too_coarse(phase, step) }
   }
+
+// A scaled entry is the floor of the scale times the exact value that the written phase has.
+pub proof fn Table.is_rounded_once(self, written: [Phase], scale: Scale, index: Int, step: Int) {
+  require are_scaled(@schedule.phases, written, scale)
+  require 0 <= index < written.size, 0 <= step < written[index].steps
+
+  spec bits = @schedule.format.fraction_bits
+
+  claim @entries[@starts[index] + step].value()
+    == scale.value().times(written[index].exact_value(step)).scaled_floor(bits)
+
+  @schedule.phases[index].every_step_is_scaled(written[index], scale, step, bits)
+}
 
 // Within a warmup, no entry is lower than the one before it.
 pub proof fn Table.warmup_never_decreases(self, index: Int, step: Int) {

@@ -2,19 +2,23 @@
 import ./fitting { is_fitted }
 import ./fraction { Fraction }
 import ./notation { read_whole }
-import ./phase { Phase }
+import ./phase { Phase, are_scaled }
+import ./scale { Scale }
 import ./schedule { Schedule }
 import ./tolerance { Tolerance }
 
-// Whether a file's lines give this schedule. Each setting is on just one line, or the tolerance on
-// none, and every other line that isn't blank is the next phase.
-pub spec fn describes(lines: [[u8]], schedule: Schedule) -> Bool {
+// Whether a file's lines give this schedule at this scale. Each setting is on just one line, or the
+// tolerance on none, and every other line that isn't blank is the next phase. Only phases are
+// scaled.
+pub spec fn describes(lines: [[u8]], scale: Scale, schedule: Schedule) -> Bool {
   statements = lines.map(line => words_of(line))
   (starting_with(statements, "format") is [[_, format]] and gives_format(format, schedule))
     and (starting_with(statements, "peak") is [[_, peak]] and schedule.peak.is_spelled(peak))
     and (starting_with(statements, "steps") is [[_, steps]] and read_whole(steps) == schedule.steps)
     and gives_tolerance(starting_with(statements, "tolerance"), schedule.tolerance)
-    and describes_phases(statements, schedule.phases)
+    and any written: List<Phase> {
+      describes_phases(statements, written) and are_scaled(schedule.phases, written, scale)
+    }
 }
 
 spec fn gives_format(text: [u8], schedule: Schedule) -> Bool {

@@ -67,10 +67,10 @@ fn parse_scale(text: Str) -> Scale {
 }
 
 fn compile_file(file: cli.File, scale: Scale) -> Table {
-  // The table is that of the schedule in this file.
+  // The table is that of the schedule in this file, at this scale.
   claim if succeeds {
     any io.read_text(path, _) returned text {
-      path == file.path() and describes(text.lines(), result.schedule)
+      path == file.path() and describes(text.lines(), scale, result.schedule)
     }
   }
 
@@ -130,10 +130,11 @@ fn run(options: Options) {
     file_changes.Writer.sync,
   ]
 
-  // `save` is given the table that was compiled, and the report is about that table.
+  // `save` is given the table that was compiled at `--scale`, and the report is about that table.
   claim if succeeds {
-    any compile_file(file, _) returned compiled {
+    any compile_file(file, used) returned compiled {
       file == options.schedule
+        and used.is_spelled(options.scale)
         and save(compiled, options) returned _
         and io.printed() == readable.report(compiled)
     }

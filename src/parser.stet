@@ -7,7 +7,7 @@ import ./grammar {
   read_fit, starting_with, words_of,
 }
 import ./notation { read_whole }
-import ./phase { Count, Phase, Piece, PieceKind, WrongWay }
+import ./phase { Count, Phase, Piece, PieceKind, WrongWay, are_scaled }
 import ./scale { Scale }
 import ./schedule { Schedule }
 import ./tolerance { Tolerance }
@@ -41,7 +41,7 @@ type Parameters { unread: Map<Text, Text> }
 
 pub fn parse(text: Str, scale: Scale = Scale.one()) -> Schedule {
   // What's accepted is read as it's written. That a valid schedule is accepted is only tested.
-  claim if succeeds { describes(text.lines(), result) }
+  claim if succeeds { describes(text.lines(), scale, result) }
 
   lines = text.lines()
   var draft = Draft {}
@@ -107,6 +107,8 @@ fn set_once<T>(edit setting: T?, name: Str, take value: T) {
 
 // Only the phases are scaled. The peak and the tolerance are limits, and stay as they're written.
 fn Draft.finish(self, scale: Scale) -> Schedule {
+  claim if succeeds { are_scaled(result.phases, @phases, scale) }
+
   choice = @format else fail missing_line("format")
   peak = @peak else fail missing_line("peak")
   steps = @steps else fail missing_line("steps")

@@ -10,6 +10,10 @@ pub spec fn Scale.value(self) -> Ratio { @multiplier.value() }
 
 pub spec fn Scale.is_spelled(self, text: [u8]) -> Bool { @multiplier.is_spelled(text) }
 
+pub spec fn Scale.takes(self, level: Fraction, scaled: Fraction) -> Bool {
+  scaled.value() == @value().times(level.value())
+}
+
 pub fn Scale.one() -> Scale {
   claim result.value() == whole(1)
 
@@ -26,7 +30,7 @@ pub fn Scale.parse(text: Str) -> Scale? {
 }
 
 pub fn Scale.times(self, level: Fraction) -> Fraction {
-  claim result.value() == @value().times(level.value())
+  claim @takes(level, result)
 
   Fraction(
     @multiplier.numerator.mul(level.numerator),
