@@ -56,15 +56,14 @@ pub proof fn Phase.every_step_is_scaled(self, written: Phase, scale: Scale, step
   value_follows_weight(self, step)
   value_follows_weight(written, step)
   @value_is_a_fraction(step)
-  written.value_is_a_fraction(step)
+
+  // A phase keeps its shape, so at each step it's just as far from one level to the other.
   prove @weight(step) == written.weight(step)
   (low, high, weight) = (written.piece.low(), written.piece.high(), written.weight(step))
   if written.piece is :warmup(_, _) | :polynomial_decay(_, _, _) {
     prove @piece.low() == scale.value().times(low) and @piece.high() == scale.value().times(high)
     value_scales_with_levels(scale.value(), low, high, weight)
   } else {
-    prove @piece.low() == whole(0) and low == whole(0)
-    prove @piece.high() == scale.value().times(high)
     value_scales_with_one_level(scale.value(), high, weight)
   }
 
