@@ -75,7 +75,7 @@ The **table** has no header. It's one little-endian word for each step, of the s
     00000000  // 0
     00000a10  // 1
 
-A million steps take about 0.3 seconds, or up to about 3 with large powers, such as a decay of 0.99999 at every step. Those take longer with entries of 128 bits (about 7 seconds) or a factor of many digits (about 17 for a hundred). Fitting and a tolerance add little to that. The table is built in memory, at up to 32 bytes a step.
+A million steps take about 0.3 seconds, or up to about 3 with large powers, such as a decay of 0.99999 at every step. Those take longer with entries of 128 bits (about 7 seconds) or a factor of many digits (about 17 for a hundred). Fitting, a tolerance and a scale add little to that. But a scale of very many digits costs what such constants do: up to half a second more for a thousand digits, and about 3 seconds more for 1e-9999. The table is built in memory, at up to 32 bytes a step.
 
 ## What's proved, and what's tested
 
@@ -83,11 +83,13 @@ A million steps take about 0.3 seconds, or up to about 3 with large powers, such
 
 **Reading the schedule**
 - A schedule that's accepted has just the format, peak, step count, tolerance and phases that its lines give, in order, and each parameter has the value that's written for it. src/grammar.stet says what the lines mean.
+- `--scale` then multiplies each `from`, `to` and `value` by exactly the K that it spells, and changes nothing else, so not the peak or `above`. A K is valid just if it's a constant greater than 0. All that follows is about the scaled schedule.
 - A fitted format has the width that was asked for. No entry overflows it unless it has no fraction bits, and with any more, up to 64, some entry would. So unless it has all 64, some entry needs its top bit.
 - Every constant is read as exactly the number that it spells, and is refused only if it's malformed or its exponent is outside -9999 to 9999. src/notation.stet says how numbers are written.
 
 **The entries**
 - Every entry is the floor of the formula above, times 2^n. The formulas are stated in `Phase.exact_value`, in src/phase.stet.
+- A scaled entry is rounded only once: it's the floor of K times the written formula, times 2^n. If K is 1, however it's written, every exact value and entry is as it would be unscaled.
 - No entry in a warmup is lower than the one before it.
 - No entry overflows the format, exceeds the declared peak or is too coarse for the tolerance. Each is checked as it's compiled, and compiling refuses a schedule only if one really would. "Too coarse" is stated in `Tolerance.is_too_coarse`, in src/tolerance.stet.
 - That refusal names the first such step, its phase and the right reason. The fraction bits that it asks for are the fewest that meet the tolerance, and it says "more than 64" only if none up to 64 do.
@@ -99,16 +101,17 @@ A million steps take about 0.3 seconds, or up to about 3 with large powers, such
 - Apart from its comment lines, the listing has one line for each step, which reads back as that step's entry and names that step.
 - The report gives the largest entry, exactly in both hex and decimal, and the first step that has it. Its format, its counts, and each phase's start, piece and length are the schedule's, as are those in the listing's comments. src/wording.stet has the text of both.
 - The report counts every step that was lost to 0, and no other, and names the first. It has that line only if there's such a step.
-- A run that succeeds prints that report, for the schedule in the file that it read, and nothing else.
+- A run that succeeds prints that report, for the schedule in the file that it read, at the scale that it was given, and nothing else.
 - Only the two outputs are written, and not until the whole schedule has compiled and the system has said that the three files differ.
 
 ### Where the proofs stop
 
 They assume the claims of Stet's own libraries, including its big integers. They don't show that a run finishes. These are only tested:
 - That a valid schedule gets past the parser, that an unknown or repeated parameter doesn't, and the messages for such mistakes.
+- Taking `--scale` from the command line, that it's 1 if it's left out, and that a valid K isn't refused on its way from there.
 - Getting the bytes into the files. The proofs end with what `binary.encode` returns and what `write_listing` passes to `add_line`. Tests show that each file holds just that and is replaced whole, and that a full disk leaves both as they were.
 - Printing a refusal once it has been worded, and the exit codes.
 - That a link or another spelling is seen to be the same file. That's checked as a run starts, so a file that's moved during the run could get past it, as does a link to an output that doesn't exist yet.
 - That no input causes a panic or a hang.
 
-test/reference.py runs the built program on 2,000 random schedules, and compares every byte of the table, the listing, the report and any rejection with what Python's exact fractions give. It fails unless they've included each word size, formats with no fraction bits and with no or negative integer bits, entries of all 128 bits, fitted formats, underflows, a loss of exactly the tolerance, and each piece being too coarse. test/long_run.py runs two million steps. It checks the report, the warmup and a sample of the decays' entries, and that the whole listing matches the table. test/long_decay.py fits a million steps of decay, and checks every entry under one tolerance and the rejection under another.
+test/reference.py runs the built program on 2,600 random schedules, 600 of them with a scale, and compares every byte of the table, the listing, the report and any rejection with what Python's exact fractions give. It fails unless they've included each word size, formats with no fraction bits and with no or negative integer bits, entries of all 128 bits, fitted formats, underflows, a loss of exactly the tolerance, each piece being too coarse and being scaled up and down, and a scale that crosses the peak each way. test/long_run.py runs two million steps. It checks the report, the warmup and a sample of the decays' entries, and that the whole listing matches the table. test/long_decay.py fits a million steps of decay, and checks every entry under one tolerance and the rejection under another. It also gets the same outputs by scaling a higher decay.
