@@ -83,35 +83,36 @@ A million steps take about 0.3 seconds, or up to about 3 with large powers, such
 
 **Reading the schedule**
 - A schedule that's accepted has just the format, peak, step count, tolerance and phases that its lines give, in order, and each parameter has the value that's written for it. src/grammar.stet says what the lines mean.
-- `--scale` then multiplies each `from`, `to` and `value` by exactly the K that it spells, and changes nothing else, so not the peak or `above`. A K is valid just if it's a constant greater than 0. All that follows is about the scaled schedule.
-- A fitted format has the width that was asked for. No entry overflows it unless it has no fraction bits, and with any more, up to 64, some entry would. So unless it has all 64, some entry needs its top bit.
-- Every constant is read as exactly the number that it spells, and is refused only if it's malformed or its exponent is outside -9999 to 9999. src/notation.stet says how numbers are written.
+- Every constant is read as exactly the number that it spells. src/notation.stet says how numbers are written.
+- `--scale K` multiplies each `from`, `to` and `value` by exactly K. It changes nothing else, not even `peak` or `above`. No run succeeds unless K is a constant greater than 0. The rules below are about the scaled schedule.
+- `fitW` gives the W-bit format with the most fraction bits, up to 64, in which no entry overflows. If there's none, it gives UQW.0, and the schedule is rejected.
 
 **The entries**
-- Every entry is the floor of the formula above, times 2^n. The formulas are stated in `Phase.exact_value`, in src/phase.stet.
-- A scaled entry is rounded only once: it's the floor of K times the written formula, times 2^n. If K is 1, however it's written, every exact value and entry is as it would be unscaled.
+- Every entry is its piece's formula times 2^n, rounded down. The formulas are stated in `Phase.exact_value`, in src/phase.stet.
+- A scaled entry is rounded only once: it's the written formula times K times 2^n, rounded down. If K is 1, however it's written, every exact value and entry is as it would be unscaled.
 - No entry in a warmup is lower than the one before it.
-- No entry overflows the format, exceeds the declared peak or is too coarse for the tolerance. Each is checked as it's compiled, and compiling refuses a schedule only if one really would. "Too coarse" is stated in `Tolerance.is_too_coarse`, in src/tolerance.stet.
-- That refusal names the first such step, its phase and the right reason. The fraction bits that it asks for are the fewest that meet the tolerance, and it says "more than 64" only if none up to 64 do.
+- No entry overflows the format, exceeds the declared peak or is too coarse for the tolerance. Each entry is checked as it's compiled, and those checks reject a schedule only if an entry really breaks one of these rules. "Too coarse" is stated in `Tolerance.is_too_coarse`, in src/tolerance.stet.
+- That rejection names the first step that breaks a rule, its phase and the right reason. The fraction bits that it asks for are the fewest that meet the tolerance, and it says "more than 64" only if none up to 64 do.
 - With a tolerance, no step whose value is greater than `above` has an entry of 0.
 - There's exactly one entry for each step, and each phase begins when the earlier ones have had all their steps.
 
 **The outputs**
-- The binary table's bytes are one word for each step, which reads back as that step's entry.
+- The binary table has one word for each step, which reads back as that step's entry.
 - Apart from its comment lines, the listing has one line for each step, which reads back as that step's entry and names that step.
 - The report gives the largest entry, exactly in both hex and decimal, and the first step that has it. Its format, its counts, and each phase's start, piece and length are the schedule's, as are those in the listing's comments. src/wording.stet has the text of both.
 - The report counts every step that was lost to 0, and no other, and names the first. It has that line only if there's such a step.
-- A run that succeeds prints that report, for the schedule in the file that it read, at the scale that it was given, and nothing else.
-- Only the two outputs are written, and not until the whole schedule has compiled and the system has said that the three files differ.
+- A run that succeeds prints that report, for your schedule at your scale, and nothing else on standard output.
+- No file is saved but the two outputs. Neither is touched until the whole schedule has compiled, and the schedule and the outputs have been checked to be three different files.
 
 ### Where the proofs stop
 
 They assume the claims of Stet's own libraries, including its big integers. They don't show that a run finishes. These are only tested:
-- That a valid schedule gets past the parser, that an unknown or repeated parameter doesn't, and the messages for such mistakes.
-- Taking `--scale` from the command line, that it's 1 if it's left out, and that a valid K isn't refused on its way from there.
-- Getting the bytes into the files. The proofs end with what `binary.encode` returns and what `write_listing` passes to `add_line`. Tests show that each file holds just that and is replaced whole, and that a full disk leaves both as they were.
-- Printing a refusal once it has been worded, and the exit codes.
-- That a link or another spelling is seen to be the same file. That's checked as a run starts, so a file that's moved during the run could get past it, as does a link to an output that doesn't exist yet.
+- That the command accepts every valid schedule and K. A command that refused them all would still pass the proofs.
+- That an unknown or repeated parameter is rejected, and the messages for mistakes in a schedule's text.
+- Reading the command line, including that the scale is 1 if it's left out.
+- Saving the outputs. Their bytes are proved right, but not that they reach the files. Tests show that each file gets its own bytes and is replaced whole, and that a full disk leaves both as they were. Nothing keeps two runs apart, so runs that share their outputs can leave one's table beside the other's listing.
+- That a rejection's message is the one that's printed, and the exit codes.
+- That a link or another spelling of a path is seen to be the same file. That's checked as a run starts, so it misses a file that's moved or linked during the run, and a link to an output that doesn't exist yet.
 - That no input causes a panic or a hang.
 
 test/reference.py runs the built program on 2,600 random schedules, 600 of them with a scale, and compares every byte of the table, the listing, the report and any rejection with what Python's exact fractions give. It fails unless they've included each word size, formats with no fraction bits and with no or negative integer bits, entries of all 128 bits, fitted formats, underflows, a loss of exactly the tolerance, each piece being too coarse and being scaled up and down, and a scale that crosses the peak each way. test/long_run.py runs two million steps. It checks the report, the warmup and a sample of the decays' entries, and that the whole listing matches the table. test/long_decay.py fits a million steps of decay, and checks every entry under one tolerance and the rejection under another. It also gets the same outputs by scaling a higher decay.
