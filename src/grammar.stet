@@ -7,6 +7,20 @@ import ./scale { Scale }
 import ./schedule { Schedule }
 import ./tolerance { Tolerance }
 
+// A byte-order mark is no part of a file's first line.
+pub spec fn lines_of(text: [u8]) -> [[u8]] {
+  cut_at_breaks(if text.starts_with("\u{feff}") { text[3..] } else { text })
+}
+
+// A line ends at LF, at CR LF or at a lone CR, and at nothing else.
+pub spec fn cut_at_breaks(text: [u8]) -> [[u8]] {
+  decreases text.size
+
+  end = text.find_where(c => c is '\n' | '\r') else return [text]
+  next = if text[end..].starts_with("\r\n") { end + 2 } else { end + 1 }
+  [text[..end]] + cut_at_breaks(text[next..])
+}
+
 // Whether a file's lines give this schedule at this scale. Each setting is on just one line, or the
 // tolerance on none, and every other line that isn't blank is the next phase. Only phases are
 // scaled.

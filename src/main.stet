@@ -7,7 +7,7 @@ import io
 import system
 import ./binary
 import ./compiled { Table, compile }
-import ./grammar { describes }
+import ./grammar { describes, lines_of }
 import ./parser
 import ./readable
 import ./scale { Scale }
@@ -70,7 +70,7 @@ fn compile_file(file: cli.File, scale: Scale) -> Table {
   // The table is that of the schedule in this file, at this scale.
   claim if succeeds {
     any io.read_text(path, _) returned text {
-      path == file.path() and describes(text.lines(), scale, result.schedule)
+      path == file.path() and describes(lines_of(text), scale, result.schedule)
     }
   }
 

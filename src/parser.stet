@@ -3,8 +3,8 @@ import ./fitting
 import ./fixed_point { Format, Width }
 import ./fraction { Fraction }
 import ./grammar {
-  describes, describes_phase, describes_phases, describes_tolerance, gives_tolerance, parameter,
-  read_fit, starting_with, words_of,
+  describes, describes_phase, describes_phases, describes_tolerance, gives_tolerance, lines_of,
+  parameter, read_fit, starting_with, words_of,
 }
 import ./notation { read_whole }
 import ./phase { Count, Phase, Piece, PieceKind, WrongWay, are_scaled }
@@ -41,7 +41,7 @@ type Parameters { unread: Map<Text, Text> }
 
 pub fn parse(text: Str, scale: Scale = Scale.one()) -> Schedule {
   // What's accepted is read as it's written. That a valid schedule is accepted is only tested.
-  claim if succeeds { describes(text.lines(), scale, result) }
+  claim if succeeds { describes(lines_of(text), scale, result) }
 
   lines = text.lines()
   var draft = Draft {}

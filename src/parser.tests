@@ -39,6 +39,48 @@ test "comments, blank lines, tabs, CR LF and a byte-order mark are ignored" {
     == parse("{header}constant steps=4 value=1")
 }
 
+table Ending | text: Str {
+  lf         | "\n"
+  cr_lf      | "\r\n"
+  cr         | "\r"
+}
+
+// A comment may hold these, though other programs take some of them for line breaks.
+const comments: List<Text> = [
+  "",
+  " # note",
+  "#\u{b}x\u{c}x\u{1c}x",
+  " # \u{85}x\u{2028}x\u{2029}x\u{0}x",
+]
+
+// A statement's ending, and those of the blank lines after it.
+type Layout { comment: u8, ending: Ending, blank_lines: List<Ending> }
+
+test "a schedule and its line numbers are the same with any mix of line endings" (
+  layouts: [Layout; 5],
+) {
+  statements = ["format UQ1.8", "peak 1", "steps 4", "constant steps=4 value=1", "tolerance 0"]
+  var text = "", line_count = 0
+  for index, layout in layouts {
+    text.add(
+      "{statements[index]}{comments[Int(layout.comment) % comments.size]}{layout.ending.text}"
+    )
+    for ending in layout.blank_lines {
+      // With nothing between them, a CR and an LF would be one ending.
+      if text.ends_with("\r") and ending is :lf { text.add(" ") }
+      text.add(ending.text)
+    }
+
+    line_count += 1 + layout.blank_lines.size
+  }
+
+  expect parse(text) == parse(statements.join("\n"))
+  expect parse(text + "peak 2") fails Mistake {
+    line: line_count + 1,
+    message: "`peak` is given twice",
+  }
+}
+
 test "a count can be as large as 2^48, and no larger" {
   most = 1 << 48
   schedule = parse(
