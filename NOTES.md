@@ -15,6 +15,7 @@
 9. A fitted format wastes no bit: with one more fraction bit some entry would overflow, unless it already has 64.
 10. The report counts every step that was lost to 0, and no other.
 11. With `--scale 1`, or with no scale, every answer is that of my schedule as it's written.
+12. My schedule means the same with any mix of the three line endings.
 
 ## Other rules
 - Overflow and the peak are judged on entries. So a value that's a little above the peak passes if its floor isn't, and the peak itself needn't fit the format or be reached.

@@ -34,6 +34,7 @@ It exits with 1 if the schedule is rejected, 2 for a wrong command line or a sch
     polynomial-decay    steps=4000  from=1e-4  to=1e-5     power=2
     inverse-time-decay  steps=1000  from=1e-5  rate=1/100
 
+- A line, and so a comment, ends at LF, at CR LF or at a lone CR, and at nothing else. They may be mixed, and the last line needn't have one.
 - `format UQm.n` is unsigned, with m integer bits and n fraction bits. n is at most 64, and m + n is from 1 to 128. m may be negative: UQ-11.27 is a 16-bit format that holds values below 2^-11.
 - `format fitW`, with W from 1 to 128, chooses the W-bit format with the most fraction bits, 64 at most, in which no entry overflows, or UQW.0 if there's none. Only the entries affect the choice, and all else is as if you had written that format.
 - `peak` is the value that no entry may exceed.
@@ -82,7 +83,7 @@ A million steps take about 0.3 seconds, or up to about 3 with large powers, such
 ### Proved
 
 **Reading the schedule**
-- A schedule that's accepted has just the format, peak, step count, tolerance and phases that its lines give, in order, and each parameter has the value that's written for it. src/grammar.stet says what the lines mean.
+- A schedule that's accepted has just the format, peak, step count, tolerance and phases that its lines give, in order, and each parameter has the value that's written for it. src/grammar.stet says where the lines end and what they mean.
 - Every constant is read as exactly the number that it spells. src/notation.stet says how numbers are written.
 - `--scale K` multiplies each `from`, `to` and `value` by exactly K. It changes nothing else, not even `peak` or `above`. No run succeeds unless K is a constant greater than 0. The rules below are about the scaled schedule.
 - `fitW` gives the W-bit format with the most fraction bits, up to 64, in which no entry overflows. If there's none, it gives UQW.0, and the schedule is rejected.

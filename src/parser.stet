@@ -3,8 +3,8 @@ import ./fitting
 import ./fixed_point { Format, Width }
 import ./fraction { Fraction }
 import ./grammar {
-  describes, describes_phase, describes_phases, describes_tolerance, gives_tolerance, lines_of,
-  parameter, read_fit, starting_with, words_of,
+  cut_at_breaks, describes, describes_phase, describes_phases, describes_tolerance, gives_tolerance,
+  lines_of, parameter, read_fit, starting_with, words_of,
 }
 import ./notation { read_whole }
 import ./phase { Count, Phase, Piece, PieceKind, WrongWay, are_scaled }
@@ -43,7 +43,7 @@ pub fn parse(text: Str, scale: Scale = Scale.one()) -> Schedule {
   // What's accepted is read as it's written. That a valid schedule is accepted is only tested.
   claim if succeeds { describes(lines_of(text), scale, result) }
 
-  lines = text.lines()
+  lines = split_lines(text)
   var draft = Draft {}
   for index, line in lines {
     invariant draft.follows(lines[..index].map(each => words_of(each)))
@@ -59,6 +59,22 @@ pub fn parse(text: Str, scale: Scale = Scale.one()) -> Schedule {
   }
 
   draft.finish(scale)
+}
+
+// `Str.lines` wouldn't end a line at a lone CR.
+fn split_lines(text: Str) -> List<Str> {
+  claim result == lines_of(text)
+
+  var lines = List<Str>(), rest = text.trim_prefix("\u{feff}")
+  while rest.bytes.find_where(c => c is '\n' | '\r') is some(end) {
+    invariant lines + cut_at_breaks(rest) == lines_of(text)
+
+    lines.push(rest[..end])
+    rest = rest[end..].strip_prefix("\r\n") else rest[end + 1..]
+  }
+
+  lines.push(rest)
+  lines
 }
 
 // Whether the draft has all that these statements say, and nothing else.
