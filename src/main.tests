@@ -324,10 +324,34 @@ test "a scale of 1 changes nothing, however it's written" with scenarios {
 }
 
 test "a scale that isn't a number greater than 0 exits with 2" with scenarios {
-  scale = each("0", "0/7", "2x", "-1", "1/0", "1e10000")
+  scale = each("0", "0/7", "2x", "-1", "1/0", "0e10000", "-1e10000")
   message =
     "--scale has to be a number greater than 0, such as 2, 1/3, 0.25 or 1e-2, but is `{scale}`"
   expect_refusal(each(valid, "not a schedule"), "{command} --scale {scale}", 2, message)
+}
+
+test "an exponent past the limit is refused for that reason" with scenarios {
+  rule = "has to be a number whose exponent is from -9999 to 9999"
+  if each(false, true) {
+    message = "in:5: `value` {rule}, but is `1e-10000`"
+    expect_refusal(header + "constant steps=1 value=1e-10000", command, 1, message)
+  } else {
+    scale = each("1e-10000", "1e10000")
+    expect_refusal(valid, "{command} --scale {scale}", 2, "--scale {rule}, but is `{scale}`")
+  }
+}
+
+test "exponents at the limit are accepted" with scenarios {
+  report = """
+    format UQ0.8, in 1-byte little-endian words
+    1 entry
+    peak entry 0x80 = 0.5, first at step 0
+    phase 1 begins at step 0: constant, 1 step
+
+    """
+  with_schedule("format UQ0.8\npeak 1\nsteps 1\nconstant steps=1 value=1e-9999\n", () => {
+    expect run_command("{command} --scale 5e9998") == CommandResult { stdout: report }
+  })
 }
 
 test "an output can't be the schedule or the other output" with scenarios {
