@@ -1,6 +1,7 @@
 // These tests run the real main on a simulated machine.
 import tasks
 import u128 { U128 }
+import ./fraction { Fraction }
 import server/scenarios {
   CommandResult, check_all_or_nothing, main_host, read_file, read_file_bytes, run_command,
 }
@@ -339,6 +340,54 @@ test "an exponent past the limit is refused for that reason" with scenarios {
     scale = each("1e-10000", "1e10000")
     expect_refusal(valid, "{command} --scale {scale}", 2, "--scale {rule}, but is `{scale}`")
   }
+}
+
+// Each place for a constant in a schedule, as the parameter's name and a line with K in that place.
+const constant_places: List<(Text, Text)> = [
+  ("peak", "peak K"),
+  ("tolerance", "tolerance K"),
+  ("above", "tolerance 0 above=K"),
+  ("from", "warmup steps=1 from=K to=1"),
+  ("to", "warmup steps=1 from=0 to=K"),
+  ("value", "constant steps=1 value=K"),
+  ("from", "step-decay steps=1 from=K factor=1 every=1"),
+  ("factor", "step-decay steps=1 from=1 factor=K every=1"),
+  ("from", "polynomial-decay steps=1 from=K to=0 power=1"),
+  ("to", "polynomial-decay steps=1 from=1 to=K power=1"),
+  ("from", "inverse-time-decay steps=1 from=K rate=1"),
+  ("rate", "inverse-time-decay steps=1 from=1 rate=K"),
+]
+
+test "anywhere, a constant's exponent is blamed just if a smaller one would do" (
+  excess: u64,
+  zeros: u8,
+) {
+  mantissa = each("1", "2.5", ".5", "0", "0.0", "-1", "+1", "1/2", "1.2.3", "1e1", "", "x")
+  start = "{mantissa}{each("e", "E+", "e-")}"
+  end = each("", ".5", "/3", "x")
+  far = "{start}{i128(excess) + 10_000}{"0".repeat(zeros)}{end}"
+  near = "{start}1{end}"
+  rule = "has to be a number whose exponent is from -9999 to 9999, but is `{far}`"
+
+  expect (scale_complaint(far) == "--scale {rule}") == (Scale.parse(near) is not none)
+  for (name, line) in constant_places {
+    expect (line_complaint(line.replace("K", far)) == "`{name}` {rule}")
+      == (Fraction.parse(near) is not none)
+  }
+}
+
+fn scale_complaint(text: Str) -> Text {
+  _ = parse_scale(text) catch :cannot_start(message) { return message }
+  panic("the scale was accepted")
+}
+
+fn line_complaint(line: Str) -> Text {
+  _ = parser.parse(line) catch mistake {
+    expect mistake.line == 1
+    return mistake.message
+  }
+
+  panic("the line was accepted")
 }
 
 test "exponents at the limit are accepted" with scenarios {
