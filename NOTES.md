@@ -28,7 +28,7 @@
 - Phases may come in any order, and one needn't start at the value where the last ended.
 - Every parameter of a piece is required, and an unknown or repeated one is rejected.
 - `steps`, `every` and `power` are at most 2^48. A table that doesn't fit in memory ends the run before any file is written.
-- The exponent in `3e-4` is from -9999 to 9999. A constant may have any number of digits.
+- The exponent in `3e-4` is from -9999 to 9999. A message says so only if nothing else is wrong with how the number is written, so `--scale 0e10000` is told to be greater than 0. A constant may have any number of digits.
 - The schedule may be a pipe, such as /dev/stdin or `<(generate)`. An output is a regular file, or /dev/null to do without it. There's no report-only run, so they can't both be /dev/null.
 - If the outputs turn out to be one file only once it exists, as through a dangling link, the run exits with 3 and that file holds the table.
 - The report goes to standard output unchecked, so it's lost if that's redirected to one of the outputs.

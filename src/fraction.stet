@@ -10,6 +10,9 @@ pub type Fraction { pub readonly numerator: Nat, pub readonly denominator: Nat }
 // Without a limit, a few characters such as 1e-99999999999 would ask for gigabytes of digits.
 const max_exponent = 9999
 
+// What a message asks for in place of a constant whose exponent is past the limit.
+pub const exponent_rule: Text = "a number whose exponent is from -{max_exponent} to {max_exponent}"
+
 pub spec fn Fraction.value(self) -> Ratio { ratio(@numerator.value(), @denominator.value()) }
 
 pub fn Fraction.new(take numerator: Nat, take denominator: Nat) -> Fraction {
@@ -61,6 +64,17 @@ pub fn Fraction.parse(text: Str) -> Fraction? {
   denominator = try parse_digits(below)
   if denominator.is_zero() { return none }
   Fraction(try parse_digits(above), denominator)
+}
+
+// If the text would be a constant, but its exponent is past the limit, returns the number that
+// comes before the exponent.
+pub fn before_excessive_exponent(text: Str) -> Fraction? {
+  mark = try text.bytes.find_where(c => c is 'e' | 'E')
+  is_excessive = (not (-max_exponent <= text[mark + 1..].parse_int() <= max_exponent)) catch e {
+    e is :too_large
+  }
+
+  if is_excessive { parse_decimal(text[..mark], 0) } else { none }
 }
 
 spec fn is_reading(parsed: Fraction?, written: Ratio?) -> Bool {

@@ -7,6 +7,7 @@ import io
 import system
 import ./binary
 import ./compiled { Table, compile }
+import ./fraction
 import ./grammar { describes, lines_of }
 import ./parser
 import ./readable
@@ -61,7 +62,11 @@ fn check_files_differ(options: Options) {
 
 fn parse_scale(text: Str) -> Scale {
   Scale.parse(text) else {
-    expected = "a number greater than 0, such as 2, 1/3, 0.25 or 1e-2"
+    expected: Str = match fraction.before_excessive_exponent(text) {
+      some(number) if not number.is_zero() => fraction.exponent_rule
+      else => "a number greater than 0, such as 2, 1/3, 0.25 or 1e-2"
+    }
+
     fail Failure.cannot_start("--scale has to be {expected}, but is `{text}`")
   }
 }
