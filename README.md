@@ -76,7 +76,11 @@ The **table** has no header. It's one little-endian word for each step, of the s
     00000000  // 0
     00000a10  // 1
 
-A million steps take about 0.3 seconds, or up to about 3 with large powers, such as a decay of 0.99999 at every step. Those take longer with entries of 128 bits (about 7 seconds) or a factor of many digits (about 17 for a hundred). Fitting, a tolerance and a scale add little to that. But a scale of very many digits costs what such constants do: up to half a second more for a thousand digits, and about 3 seconds more for 1e-9999. The table is built in memory, at up to 32 bytes a step.
+A million steps take about 0.3 seconds, or up to about 3 with large powers, such as a decay of 0.99999 at every step. Those take longer with entries of 128 bits (about 7 seconds) or a factor of many digits (about 17 for a hundred). A long run of one entry is worked out only once, whatever its piece and scale. The table is built in memory, at up to 32 bytes a step.
+
+Fitting and an ordinary scale add little to those times, and so do most tolerances. These add more:
+- A tolerance that has to be checked at every step, as `tolerance 0` does on a warmup, makes a run take about five times as long.
+- A scale of very many digits costs what such constants do, at each step whose entry changes. For a million such steps, a thousand digits add about half a second, or up to 2 seconds in a polynomial decay. Ten thousand digits, which is what 1e-9999 has, add about 4 seconds, or up to 20 in a decay with a large power.
 
 ## What's proved, and what's tested
 
@@ -116,4 +120,4 @@ They assume the claims of Stet's own libraries, including its big integers. They
 - That a link or another spelling of a path is seen to be the same file. That's checked as a run starts, so it misses a file that's moved or linked during the run, and a link to an output that doesn't exist yet.
 - That no input causes a panic or a hang.
 
-test/reference.py runs the built program on 2,600 random schedules, 600 of them with a scale, and compares every byte of the table, the listing, the report and any rejection with what Python's exact fractions give. It fails unless they've included each word size, formats with no fraction bits and with no or negative integer bits, entries of all 128 bits, fitted formats, underflows, a loss of exactly the tolerance, each piece being too coarse and being scaled up and down, and a scale that crosses the peak each way. test/long_run.py runs two million steps. It checks the report, the warmup and a sample of the decays' entries, and that the whole listing matches the table. test/long_decay.py fits a million steps of decay, and checks every entry under one tolerance and the rejection under another. It also gets the same outputs by scaling a higher decay.
+test/reference.py runs the built program on 2,600 random schedules, 600 of them with a scale, and compares every byte of the table, the listing, the report and any rejection with what Python's exact fractions give. It fails unless they've included each word size, formats with no fraction bits and with no or negative integer bits, entries of all 128 bits, fitted formats, underflows, a loss of exactly the tolerance, each piece being too coarse and being scaled up and down, and a scale that crosses the peak each way. test/long_run.py runs two million steps. It checks the report, the warmup and a sample of the decays' entries, and that the whole listing matches the table. test/long_decay.py fits a million steps of decay, and checks every entry under one tolerance and the rejection under another. It also gets the same outputs by scaling a higher decay. test/long_scale.py puts a million steps of each piece just above and just below an entry, with a scale of a thousand digits, and limits each run's time.

@@ -131,6 +131,11 @@ pub fn compile(schedule: Schedule) -> Table {
   Table { schedule, entries, starts }
 }
 
+// A value that's very close to an entry is slow to round, and a phase may stay that close for all
+// of its steps. So it's checked this often for a run of one entry, which is then worked out just
+// once. A look that finds none costs as much as a step.
+const steps_between_looks = 64
+
 fn append_phase(edit entries: List<U128>, schedule: Schedule, phase_index: Size) {
   require phase_index < schedule.phases.size
   spec start = old entries.size
@@ -151,8 +156,17 @@ fn append_phase(edit entries: List<U128>, schedule: Schedule, phase_index: Size)
   curve = Curve(schedule.phases[phase_index], format.fraction_bits)
   peak = schedule.peak.scaled_floor(format.fraction_bits)
   coarse_step = schedule.tolerance?.first_coarse_step(curve, 0)
+  var entry = curve.entry(0), run_end: Size = 1
   for step in 0..curve.phase.steps {
-    entry = curve.entry(step)
+    invariant every same in step..run_end {
+      curve.phase.exact_entry(same, format.fraction_bits) == entry.value()
+    }
+
+    if step >= run_end {
+      entry = curve.entry(step)
+      if step % steps_between_looks == 0 { run_end = curve.end_of_run(step, entry) }
+    }
+
     proof schedule.peak_is_a_floor(entry.value())
     word = format.fit(entry)
       else fail Rejection { fault: :overflows_format, phase_index, step: entries.size }

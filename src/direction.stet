@@ -54,6 +54,18 @@ pub proof fn Phase.entries_are_in_order(self, lower: Int, higher: Int, bits: Int
   exact.floor_keeps_order(@exact_value(lower), @exact_value(higher), bits)
 }
 
+proof fn Phase.is_level_between(self, first: Int, last: Int, bits: Int) {
+  require 0 <= first <= last < @steps, @exact_entry(first, bits) == @exact_entry(last, bits)
+
+  spec lowest = if @is_rising() { first } else { last }
+  spec highest = if @is_rising() { last } else { first }
+
+  claim every step in first..=last { @exact_entry(step, bits) == @exact_entry(first, bits) } by {
+    @entries_are_in_order(lowest, step, bits)
+    @entries_are_in_order(step, highest, bits)
+  }
+}
+
 pub proof fn Phase.stays_above(self, lower: Int, higher: Int, level: Ratio) {
   require @is_no_higher(lower, higher), level.denominator > 0
 

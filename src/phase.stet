@@ -166,6 +166,31 @@ pub fn Curve.entry(self, step: Size) -> Nat {
   }
 }
 
+// Returns the first step after `start` that has another entry, or else the phase's length. A phase
+// only moves one way, so it can leap over the steps between two that have the same entry.
+pub fn Curve.end_of_run(self, start: Size, entry: Nat) -> Size {
+  require start < @phase.steps
+  proved require entry.value() == @phase.exact_entry(start, @fraction_bits)
+  claim start < result <= @phase.steps
+  claim every step in start..result { @phase.exact_entry(step, @fraction_bits) == entry.value() }
+
+  var last = start, stride = 1
+  while stride > 0 {
+    invariant start <= last < @phase.steps
+    invariant @phase.exact_entry(last, @fraction_bits) == entry.value()
+
+    if stride < @phase.steps - last and @entry(last + stride) == entry {
+      last += stride
+      stride *= 2
+    } else {
+      stride /= 2
+    }
+  }
+
+  proof @phase.is_level_between(start, last, @fraction_bits)
+  last + 1
+}
+
 // Whether the exact value at this step is greater than `level`.
 pub fn Curve.exceeds(self, step: Size, level: Fraction) -> Bool {
   require step < @phase.steps

@@ -59,6 +59,23 @@ test "a phase crosses a level where its exact value does, and a tie isn't above 
   }
 }
 
+test "a run ends at the first step that has another entry" (length: u8, from: u8, bits: u8) {
+  (low, high) = (number("1/3"), number("7/8"))
+  piece: Piece = each(
+    :warmup(low, high),
+    :constant(high),
+    :step_decay(high, number("0.9"), 7),
+    :polynomial_decay(high, low, 30),
+    :inverse_time_decay(high, low),
+  )
+  (steps, fraction_bits) = (Int(length) + 1, Int(bits) % 10)
+  start = Int(from) % steps
+  all = entries(piece, steps, fraction_bits)
+  curve = Curve(Phase(piece, steps), fraction_bits)
+  expect curve.end_of_run(start, curve.entry(start))
+    == start + all[start..].count(entry => entry == all[start])
+}
+
 test "a scale multiplies every step of each piece, before it's rounded" {
   (tenth, half, one) = (number("0.1"), number("1/2"), number("1"))
   cases: List<(Piece, List<Text>)> = [
