@@ -1,9 +1,12 @@
 // These tests run the real main on a simulated machine.
+import file_details
+import sim
 import tasks
 import u128 { U128 }
 import ./fraction { Fraction }
 import server/scenarios {
-  CommandResult, check_all_or_nothing, main_host, read_file, read_file_bytes, run_command,
+  CommandResult, check_all_or_nothing, main_host, read_file, read_file_bytes, remove_file,
+  run_command, write_file,
 }
 
 const command = "in --table bin --listing hex"
@@ -412,6 +415,39 @@ test "an output can't be the schedule or the other output" with scenarios {
   )
   message = "the schedule, --table and --listing have to be three different files"
   expect_refusal(valid, "in {outputs}", 2, message)
+}
+
+// Runs the command, and calls `meddle` just before its nth file operation, if it has that many.
+fn run_with_meddling(operation: Int, meddle: concurrent fn()) -> (CommandResult, Bool) {
+  (outcome, meddled) =
+    sim.pause_at_file_operation(operation, 1m, () => run_command(command), _ => meddle())
+  (outcome, meddled is not none)
+}
+
+// The number of the first file operation after compiling. A rejected run ends without it.
+fn operation_after_compiling() -> Int {
+  write_file("in", header + "constant steps=1 value=1\n")
+  var operation = 1
+  while run_with_meddling(operation, () => {}).1 { operation += 1 }
+  write_file("in", valid)
+  operation
+}
+
+const clash = CommandResult {
+  exit_code: 2,
+  stderr: "schedtab: the schedule, --table and --listing have to be three different files\n",
+}
+
+test "a table that becomes a link to the schedule while it compiles is refused" with scenarios {
+  with_schedule(valid, () => {
+    (outcome, _) = run_with_meddling(operation_after_compiling(), () => {
+      remove_file("bin")
+      main_host().run_function(() => file_details.make_symlink("in", "bin"))
+    })
+
+    expect read_file("in") == valid and read_file("hex") == "old listing"
+    expect outcome == clash
+  })
 }
 
 test "a missing schedule exits with 2" with scenarios {
