@@ -118,13 +118,13 @@ fn save(compiled: Table, options: Options) {
 
 spec fn may_write(path: Path, options: Options) -> Bool {
   (path == options.binary.path() or path == options.listing.path())
-    and check_files_differ(options) returned _
     and compile returned _
+    and after compile returned _ { check_files_differ(options) returned _ }
 }
 
 fn run(options: Options) {
-  // Only the two outputs are written, and not until the files are known to differ and the whole
-  // schedule has compiled.
+  // Only the two outputs are written, and not until the whole schedule has compiled, and the files
+  // have been found to differ since then.
   claim before io.save_with(path, _, _) { may_write(path, options) }
   claim before file_changes.save_by_writer(path, _, _) { may_write(path, options) }
   claim never uses files except [

@@ -418,17 +418,15 @@ test "an output can't be the schedule or the other output" with scenarios {
 }
 
 // Runs the command, and calls `meddle` just before its nth file operation, if it has that many.
-fn run_with_meddling(operation: Int, meddle: concurrent fn()) -> (CommandResult, Bool) {
-  (outcome, meddled) =
-    sim.pause_at_file_operation(operation, 1m, () => run_command(command), _ => meddle())
-  (outcome, meddled is not none)
+fn run_with_meddling<T>(operation: Int, meddle: concurrent fn() -> T) -> (CommandResult, T?) {
+  sim.pause_at_file_operation(operation, 1m, () => run_command(command), _ => meddle())
 }
 
 // The number of the first file operation after compiling. A rejected run ends without it.
 fn operation_after_compiling() -> Int {
   write_file("in", header + "constant steps=1 value=1\n")
   var operation = 1
-  while run_with_meddling(operation, () => {}).1 { operation += 1 }
+  while run_with_meddling(operation, () => {}).1 is not none { operation += 1 }
   write_file("in", valid)
   operation
 }
@@ -447,6 +445,48 @@ test "a table that becomes a link to the schedule while it compiles is refused" 
 
     expect read_file("in") == valid and read_file("hex") == "old listing"
     expect outcome == clash
+  })
+}
+
+// The ways that an output can come to be the schedule.
+type Meddling = soft_link | hard_link | move | move_and_link_back | link_to_edited_copy
+
+fn Meddling.apply(self, output: Path) {
+  io.remove(output)
+  match self {
+    :soft_link => file_details.make_symlink("in", output)
+    :hard_link => file_details.make_hard_link("in", output)
+    :move => io.rename("in", output)
+    :move_and_link_back => {
+      io.rename("in", output)
+      file_details.make_symlink(output, "in")
+    }
+    :link_to_edited_copy => {
+      io.save("in", valid)
+      file_details.make_symlink("in", output)
+    }
+  }
+}
+
+// The name and the text of every file in the working folder.
+fn all_files() -> List<(Text, Text?)> {
+  main_host().run_function(() => io.list_names(".")).map(name => (name, read_file(name)))
+}
+
+test "however an output becomes the schedule before saving, no file changes" with scenarios {
+  output: Path = if each(false, true) { "bin" } else { "hex" }
+  meddling = each(Meddling.all)
+  with_schedule(valid, () => {
+    (outcome, meddled_files) = run_with_meddling(each(1..=operation_after_compiling()), () => {
+      main_host().run_function(() => meddling.apply(output))
+      all_files()
+    })
+
+    expect all_files() == meddled_files
+
+    // A schedule that's moved before it's read is just missing.
+    missing = CommandResult { exit_code: 2, stderr: "schedtab: \"in\": no such file or folder\n" }
+    expect outcome == clash or (meddling is :move and outcome == missing)
   })
 }
 
