@@ -10,7 +10,7 @@
 4. A schedule that overflows my format is rejected, and never wrapped or clamped.
 5. The table has exactly one entry for each training step.
 6. The report gives the table's real peak entry, and each phase begins where I said it does.
-7. A rejected schedule leaves my files alone, and an output never overwrites my schedule.
+7. A rejected schedule leaves my files alone, and an output never overwrites my schedule, even through a link that's made while it compiles.
 8. An accepted table has no step that's too coarse for my tolerance, and a step is called too coarse only if it really is.
 9. A fitted format wastes no bit: with one more fraction bit some entry would overflow, unless it already has 64.
 10. The report counts every step that was lost to 0, and no other.
@@ -30,6 +30,7 @@
 - `steps`, `every` and `power` are at most 2^48. A table that doesn't fit in memory ends the run before any file is written.
 - The exponent in `3e-4` is from -9999 to 9999. A message says so only if nothing else is wrong with how the number is written, so `--scale 0e10000` is told to be greater than 0. A constant may have any number of digits.
 - The schedule may be a pipe, such as /dev/stdin or `<(generate)`. An output is a regular file, or /dev/null to do without it. There's no report-only run, so they can't both be /dev/null.
+- A schedule that's moved onto an output while it compiles is still the schedule, so that run exits with 2 as it would for a link.
 - If the outputs turn out to be one file only once it exists, as through a dangling link, the run exits with 3 and that file holds the table.
 - The report goes to standard output unchecked, so it's lost if that's redirected to one of the outputs.
 - A killed run may leave a hidden `.saving~` file beside each output, which the next run to that output removes.

@@ -76,6 +76,8 @@ The **table** has no header. It's one little-endian word for each step, of the s
     00000000  // 0
     00000a10  // 1
 
+An output can't be the schedule, by any name or link. That's checked as a run starts, again as saving begins, and once more before the listing is written. A run that finds so exits with 2, and changes no file. What remains uncovered is a change during the save itself: a link that's made in the instant between a check and the opening of that output, or a schedule that's moved onto an output after the last check.
+
 A million steps take about 0.3 seconds, or up to about 3 with large powers, such as a decay of 0.99999 at every step. Those take longer with entries of 128 bits (about 7 seconds) or a factor of many digits (about 17 for a hundred). A long run of one entry is worked out only once, whatever its piece and scale. The table is built in memory, at up to 32 bytes a step.
 
 Fitting and an ordinary scale add little to those times, and so do most tolerances. These add more:
@@ -107,7 +109,7 @@ Fitting and an ordinary scale add little to those times, and so do most toleranc
 - The report gives the largest entry, exactly in both hex and decimal, and the first step that has it. Its format, its counts, and each phase's start, piece and length are the schedule's, as are those in the listing's comments. src/wording.stet has the text of both.
 - The report counts every step that was lost to 0, and no other, and names the first. It has that line only if there's such a step.
 - A run that succeeds prints that report, for your schedule at your scale, and nothing else on standard output.
-- No file is saved but the two outputs. Neither is touched until the whole schedule has compiled, and the schedule and the outputs have been checked to be three different files.
+- No file is saved but the two outputs. Neither is touched until the whole schedule has compiled, and the schedule and the outputs have since been checked to be three different files.
 
 ### Where the proofs stop
 
@@ -117,7 +119,7 @@ They assume the claims of Stet's own libraries, including its big integers. They
 - Reading the command line, including that the scale is 1 if it's left out.
 - Saving the outputs. Their bytes are proved right, but not that they reach the files. Tests show that each file gets its own bytes and is replaced whole, and that a full disk leaves both as they were. Nothing keeps two runs apart, so runs that share their outputs can leave one's table beside the other's listing.
 - That a rejection's message is the one that's printed, and the exit codes.
-- That a link or another spelling of a path is seen to be the same file. That's checked as a run starts, so it misses a file that's moved or linked during the run, and a link to an output that doesn't exist yet.
+- That a link or another spelling of a path is seen to be the same file. So is a schedule that's moved onto an output. The check misses a link to an output that doesn't exist yet, and the moment that "The outputs" describes.
 - That no input causes a panic or a hang.
 
 test/reference.py runs the built program on 2,600 random schedules, 600 of them with a scale, and compares every byte of the table, the listing, the report and any rejection with what Python's exact fractions give. It fails unless they've included each word size, formats with no fraction bits and with no or negative integer bits, entries of all 128 bits, fitted formats, underflows, a loss of exactly the tolerance, each piece being too coarse and being scaled up and down, and a scale that crosses the peak each way. test/long_run.py runs two million steps. It checks the report, the warmup and a sample of the decays' entries, and that the whole listing matches the table. test/long_decay.py fits a million steps of decay, and checks every entry under one tolerance and the rejection under another. It also gets the same outputs by scaling a higher decay. test/long_scale.py puts a million steps of each piece just above and just below an entry, with a scale of a thousand digits, and limits each run's time.

@@ -36,7 +36,17 @@ spec fn were_found_apart(first: cli.File, second: cli.File) -> Bool {
   io.is_same_file(first.path(), second.path()) returned false
 }
 
-fn check_files_differ(options: Options) {
+// Returns the schedule's file, unless it's something like a pipe. While that's open, it can be told
+// by its identity wherever it's moved, since no new file can take that over.
+fn open_source(schedule: cli.File) -> io.File? {
+  if io.stat(schedule.path())?.kind == :file { io.open(schedule.path()) } else { none }
+}
+
+fn is_source(output: cli.File, source: io.File?) -> Bool {
+  source is some(file) and io.stat(output.path()) is some(found) and found.is_same_file(file.stat())
+}
+
+fn check_files_differ(options: Options, source: io.File?) {
   claim if succeeds {
     were_found_apart(options.binary, options.schedule)
       and were_found_apart(options.listing, options.schedule)
@@ -48,6 +58,8 @@ fn check_files_differ(options: Options) {
   // may be a pipe that has no path.
   is_clash = (is_same_file(options.binary, options.schedule)
       or is_same_file(options.listing, options.schedule)
+      or is_source(options.binary, source)
+      or is_source(options.listing, source)
       or is_same_file(options.binary, options.listing)
       or io.is_within(options.binary.path(), options.listing.path())) catch e {
     fail Failure.cannot_start("{e}")
@@ -90,23 +102,26 @@ fn compile_file(file: cli.File, scale: Scale) -> Table {
   }
 }
 
-fn save_listing(compiled: Table, path: Path) {
-  io.save_with(path, add_line => readable.write_listing(compiled, add_line))
+fn save_listing(compiled: Table, options: Options, source: io.File?) {
+  // A long table takes a while to write, and a link may have been made meanwhile.
+  check_files_differ(options, source)
+  io.save_with(options.listing.path(), add_line => readable.write_listing(compiled, add_line))
 }
 
 // Neither file is replaced until the disk holds all of both.
-fn save(compiled: Table, options: Options) {
+fn save(compiled: Table, options: Options, source: io.File?) {
+  check_files_differ(options, source)
   binary_path = options.binary.path()
   listing_path = options.listing.path()
   if io.stat(binary_path)?.kind == :char_device {
     // Only `save_with` takes /dev/null, and it refuses any other device.
     io.save_with(binary_path, add => add(binary.encode(compiled)))
-    save_listing(compiled, listing_path)
+    save_listing(compiled, options, source)
   } else {
     file_changes.save_by_writer(binary_path, (edit writer) => {
       writer.add(binary.encode(compiled))
       writer.sync()
-      save_listing(compiled, listing_path)
+      save_listing(compiled, options, source)
     })
   }
 
@@ -146,9 +161,10 @@ fn run(options: Options) {
   }
 
   scale = parse_scale(options.scale)
-  check_files_differ(options)
+  check_files_differ(options, none)
+  source = open_source(options.schedule) catch e { fail Failure.cannot_start("{e}") }
   compiled = compile_file(options.schedule, scale)
-  save(compiled, options) catch io.Error(e) { fail Failure.write_failed("{e}") }
+  save(compiled, options, source) catch io.Error(e) { fail Failure.write_failed("{e}") }
   io.write_stdout(readable.report(compiled)) catch e {
     fail Failure.write_failed("the files were saved, but the report was lost: {e}")
   }

@@ -490,6 +490,22 @@ test "however an output becomes the schedule before saving, no file changes" wit
   })
 }
 
+test "a listing that becomes the schedule while the table is written is refused" with scenarios {
+  meddling = each(Meddling.all)
+  with_schedule(valid, () => {
+    // The table is being written once its hidden file is there.
+    file_count = all_files().size
+    var operation = 1
+    while run_with_meddling(operation, () => all_files().size).1 == file_count { operation += 1 }
+
+    write_file("bin", "old table")
+    (outcome, _) =
+      run_with_meddling(operation, () => main_host().run_function(() => meddling.apply("hex")))
+    expect outcome == clash and read_file("bin") == "old table"
+    expect main_host().run_function(() => io.read_text("hex")) == valid
+  })
+}
+
 test "a missing schedule exits with 2" with scenarios {
   expect_refusal(valid, "x --table bin --listing hex", 2, "\"x\": no such file or folder")
 }
