@@ -5,8 +5,8 @@ import tasks
 import u128 { U128 }
 import ./fraction { Fraction }
 import server/scenarios {
-  CommandResult, check_all_or_nothing, main_host, read_file, read_file_bytes, remove_file,
-  run_command, write_file,
+  CommandResult, check_all_or_nothing, check_concurrent, main_host, read_file, read_file_bytes,
+  remove_file, run_command, write_file,
 }
 
 const command = "in --table bin --listing hex"
@@ -544,6 +544,10 @@ test "however little room there is, both outputs are replaced or neither is" wit
 test "whatever fails, each output is the old one or the whole new one" with scenarios {
   other: Text = each("hex", "bin")
   with_schedule(valid, () => check_all_or_nothing(command, ignored_files: [other]))
+}
+
+test "two runs at once leave the table and the listing of one of them" with scenarios {
+  with_schedule(valid, () => check_concurrent("{command} --scale 1", "{command} --scale 1/2"))
 }
 
 // Changes one byte of a valid schedule, or truncates the schedule there.
