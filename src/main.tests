@@ -550,6 +550,40 @@ test "two runs at once leave the table and the listing of one of them" with scen
   with_schedule(valid, () => check_concurrent("{command} --scale 1", "{command} --scale 1/2"))
 }
 
+fn both_outputs() -> (List<u8>?, List<u8>?) { (read_file_bytes("bin"), read_file_bytes("hex")) }
+
+test "in any order, by any names, runs that share their outputs leave a pair" with scenarios {
+  other_names = each(
+    "--table bin --listing hex",
+    "--table hex --listing bin",
+    "--table links/bin --listing links/hex",
+  )
+  commands = [command, "{command} --scale 1/2", "in {other_names} --scale 1/4"]
+  with_schedule(valid, () => {
+    main_host().run_function(() => {
+      io.make_folders("links")
+      file_details.make_symlink("../bin", "links/bin")
+      file_details.make_symlink("../hex", "links/hex")
+    })
+
+    pairs = commands.map(alone => {
+      expect run_command(alone).exit_code == 0
+      both_outputs()
+    })
+
+    names = all_files().map(file => file.0)
+    if each(false, true) {
+      remove_file("bin")
+      remove_file("hex")
+    }
+
+    codes = simulate(only: [], () => tasks.map(commands, each => run_command(each).exit_code))
+    expect codes == [0, 0, 0]
+    expect pairs.has(both_outputs())
+    expect all_files().map(file => file.0) == names
+  })
+}
+
 // Changes one byte of a valid schedule, or truncates the schedule there.
 test "a damaged schedule never causes a panic or a hang" (position: u16, new_byte: u8?) {
   var bytes = copy """
