@@ -16,6 +16,7 @@
 10. The report counts every step that was lost to 0, and no other.
 11. With `--scale 1`, or with no scale, every answer is that of my schedule as it's written.
 12. My schedule means the same with any mix of the three line endings.
+13. If every run exits with 0, my listing describes the table beside it, even if the runs share their outputs.
 
 ## Other rules
 - Overflow and the peak are judged on entries. So a value that's a little above the peak passes if its floor isn't, and the peak itself needn't fit the format or be reached.
@@ -33,5 +34,6 @@
 - A schedule that's moved onto an output while it compiles is still the schedule, so that run exits with 2 as it would for a link.
 - If the outputs turn out to be one file only once it exists, as through a dangling link, the run exits with 3 and that file holds the table.
 - The report goes to standard output unchecked, so it's lost if that's redirected to one of the outputs.
+- The listing is read back after it's saved, so a listing that the user may write but not read ends the run with 3.
 - A killed run may leave a hidden `.saving~` file beside each output, which the next run to that output removes.
 - Each output is replaced whole, and neither is until the disk holds all of both, so a full disk leaves the old pair. The listing is replaced first. A kill, a power cut or a disk error just after that can leave it beside the old table, so after a failed run, run it again.

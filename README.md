@@ -78,6 +78,8 @@ The **table** has no header. It's one little-endian word for each step, of the s
 
 An output can't be the schedule, by any name or link. That's checked as a run starts, again as saving begins, and once more before the listing is written. A run that finds so exits with 2, and changes no file. What remains uncovered is a change during the save itself: a link that's made in the instant between a check and the opening of that output, or a schedule that's moved onto an output after the last check.
 
+If runs share their outputs and all exit with 0, the table and the listing come from one of them. A run reads its listing back once it has saved the table. If another run's is there, it waits a moment and saves both again. After ten tries it exits with 3, and says that another run is writing its output. Read the pair only when every run has ended.
+
 A million steps take about 0.3 seconds, or up to about 3 with large powers, such as a decay of 0.99999 at every step. Those take longer with entries of 128 bits (about 7 seconds) or a factor of many digits (about 17 for a hundred). A long run of one entry is worked out only once, whatever its piece and scale. The table is built in memory, at up to 32 bytes a step.
 
 Fitting and an ordinary scale add little to those times, and so do most tolerances. These add more:
@@ -117,7 +119,8 @@ They assume the claims of Stet's own libraries, including its big integers. They
 - That the command accepts every valid schedule and K. A command that refused them all would still pass the proofs.
 - That an unknown or repeated parameter is rejected, and the messages for mistakes in a schedule's text.
 - Reading the command line, including that the scale is 1 if it's left out.
-- Saving the outputs. Their bytes are proved right, but not that they reach the files. Tests show that each file gets its own bytes and is replaced whole, and that a full disk leaves both as they were. Nothing keeps two runs apart, so runs that share their outputs can leave one's table beside the other's listing.
+- Saving the outputs. Their bytes are proved right, but not that they reach the files. Tests show that each file gets its own bytes and is replaced whole, and that a full disk leaves both as they were.
+- That runs which share their outputs leave one run's pair. It's proved that a run succeeds only if it checked its listing after it last saved, but not that the check, which compares a 64-bit checksum, is enough. A simulation tries three runs in many orders, and test/parallel.py tries eight real ones.
 - That a rejection's message is the one that's printed, and the exit codes.
 - That a link or another spelling of a path is seen to be the same file. So is a schedule that's moved onto an output. The check misses a link to an output that doesn't exist yet, and the moment that "The outputs" describes.
 - That no input causes a panic or a hang.

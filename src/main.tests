@@ -584,6 +584,19 @@ test "in any order, by any names, runs that share their outputs leave a pair" wi
   })
 }
 
+test "a run whose listing is replaced every time gives up, and exits with 3" with scenarios {
+  with_schedule(valid, () => {
+    process = scenarios.start_command(command)
+    while process.wait_for_exit(1ms) is none {
+      if read_file("hex") != "another listing" { write_file("hex", "another listing") }
+    }
+
+    expect process.exit_code() == 3 and process.stdout() == ""
+    expect process.stderr()
+      == "schedtab: another run is writing its output, hex, so that may not match the table\n"
+  })
+}
+
 // Changes one byte of a valid schedule, or truncates the schedule there.
 test "a damaged schedule never causes a panic or a hang" (position: u16, new_byte: u8?) {
   var bytes = copy """
