@@ -1,7 +1,7 @@
 # Notes
 
 ## Open questions about the spec
-- Should `--scale` raise the peak too? The ticket wants to sweep a schedule upward without editing it, but doesn't name `peak`, and SPEC.md says that no entry exceeds the declared peak. So the peak stays as it's written, and a scale that lifts an entry above it is rejected. With `peak 3e-4` and a rate that reaches 3e-4, that's what `--scale 2` does. To sweep up to four times the rate, declare `peak 12e-4` once.
+None.
 
 ## Rules that must always hold
 1. Every entry is rounded only once: it's the floor of my scale times my schedule's exact value at that step, times two to the number of fraction bits.
