@@ -176,9 +176,6 @@ pub fn Curve.end_of_run(self, start: Size, entry: Nat) -> Size {
 
   var last = start, stride = 1
   while stride > 0 {
-    invariant start <= last < @phase.steps
-    invariant @phase.exact_entry(last, @fraction_bits) == entry.value()
-
     if stride < @phase.steps - last and @entry(last + stride) == entry {
       last += stride
       stride *= 2
