@@ -76,7 +76,7 @@ The **table** has no header. It's one little-endian word for each step, of the s
     00000000  // 0
     00000a10  // 1
 
-An output can't be the schedule, by any name or link. That's checked as a run starts, again as saving begins, and once more before the listing is written. A run that finds so exits with 2, and changes no file. What remains uncovered is a change during the save itself: a link that's made in the instant between a check and the opening of that output, or a schedule that's moved onto an output after the last check.
+An output can't be the schedule, by any name or link. That's checked as a run starts, again as saving begins, and once more before the listing is written. If it is, the run exits with 2, and changes no file. What remains uncovered is a change during the save itself: a link that's made in the instant between a check and the opening of that output, or a schedule that's moved onto an output after the last check.
 
 If runs share their outputs and all exit with 0, the table and the listing come from one of them. A run reads its listing back once it has saved the table. If another run's is there, it waits a moment and saves both again. After ten tries it exits with 3, and says that another run is writing its output. Read the pair only when every run has ended.
 
@@ -122,7 +122,7 @@ They assume the claims of Stet's own libraries, including its big integers. They
 - Saving the outputs. Their bytes are proved right, but not that they reach the files. Tests show that each file gets its own bytes and is replaced whole, and that a full disk leaves both as they were.
 - That runs which share their outputs leave one run's pair. It's proved that a run succeeds only if it checked its listing after it last saved, but not that the check, which compares a 64-bit checksum, is enough. A simulation tries three runs in many orders, and test/parallel.py tries eight real ones.
 - That a rejection's message is the one that's printed, and the exit codes.
-- That a link or another spelling of a path is seen to be the same file. So is a schedule that's moved onto an output. The check misses a link to an output that doesn't exist yet, and the moment that "The outputs" describes.
+- That a link or another spelling of a path is seen to be the same file, and that a schedule is still known if it's moved onto an output. The check misses a link to an output that doesn't exist yet, and the moment that "The outputs" describes.
 - That no input causes a panic or a hang.
 
 test/reference.py runs the built program on 2,600 random schedules, 600 of them with a scale, and compares every byte of the table, the listing, the report and any rejection with what Python's exact fractions give. It fails unless they've included each word size, formats with no fraction bits and with no or negative integer bits, entries of all 128 bits, fitted formats, underflows, a loss of exactly the tolerance, each piece being too coarse and being scaled up and down, and a scale that crosses the peak each way. test/long_run.py runs two million steps. It checks the report, the warmup and a sample of the decays' entries, and that the whole listing matches the table. test/long_decay.py fits a million steps of decay, and checks every entry under one tolerance and the rejection under another. It also gets the same outputs by scaling a higher decay. test/long_scale.py puts a million steps of each piece just above and just below an entry, with a scale of a thousand digits, and limits each run's time.
