@@ -1,6 +1,8 @@
 // schedtab SCHEDULE --table FILE --listing FILE [--scale K]
 must be proved
 
+part run_files, saving
+
 import backoff
 import cli
 import file_changes
@@ -29,63 +31,6 @@ Options is cli.Cli {
 
 // The ways that a run can fail. Each one holds the message for the user.
 type Failure = rejected(Text) | cannot_start(Text) | write_failed(Text)
-
-fn is_same_file(first: cli.File, second: cli.File) -> Bool {
-  io.is_same_file(first.path(), second.path())
-}
-
-spec fn were_found_apart(first: cli.File, second: cli.File) -> Bool {
-  io.is_same_file(first.path(), second.path()) returned false
-}
-
-// Opens a regular file, and nothing else. While it's open, it can be told by its identity wherever
-// it's moved, since no new file can take that over.
-fn hold(file: cli.File) -> io.File? {
-  if io.stat(file.path())?.kind == :file { io.open(file.path()) } else { none }
-}
-
-fn leads_to(name: cli.File, held: io.File?) -> Bool {
-  held is some(file) and io.stat(name.path()) is some(found) and found.is_same_file(file.stat())
-}
-
-// Another run may replace both outputs between the looks at them, and its listing may then get the
-// old table's identity. So a match is confirmed while the table is held.
-fn are_outputs_one_file(options: Options) -> Bool {
-  claim if succeeds and not result {
-    were_found_apart(options.binary, options.listing) or leads_to(options.listing, _) returned false
-  }
-
-  if not is_same_file(options.binary, options.listing) { return false }
-  held = hold(options.binary)
-  held is none or leads_to(options.listing, held)
-}
-
-// `source` is the file that the schedule was read from, which may have been moved since.
-fn check_files_differ(options: Options, source: io.File?) {
-  claim if succeeds {
-    were_found_apart(options.binary, options.schedule)
-      and were_found_apart(options.listing, options.schedule)
-      and are_outputs_one_file(options) returned false
-      and io.is_within(options.binary.path(), options.listing.path()) returned false
-  }
-
-  // The outputs needn't exist yet, so their paths are compared too. The schedule has to exist, but
-  // may be a pipe that has no path.
-  is_clash = (is_same_file(options.binary, options.schedule)
-      or is_same_file(options.listing, options.schedule)
-      or leads_to(options.binary, source)
-      or leads_to(options.listing, source)
-      or are_outputs_one_file(options)
-      or io.is_within(options.binary.path(), options.listing.path())) catch e {
-    fail Failure.cannot_start("{e}")
-  }
-
-  if is_clash {
-    fail Failure.cannot_start(
-      "the schedule, --table and --listing have to be three different files"
-    )
-  }
-}
 
 fn parse_scale(text: Str) -> Scale {
   Scale.parse(text) else {
@@ -117,88 +62,12 @@ fn compile_file(file: cli.File, scale: Scale) -> Table {
   }
 }
 
-// Returns the checksum of what was saved.
-fn save_listing(compiled: Table, options: Options, source: io.File?) -> u64 {
-  // A long table takes a while to write, and a link may have been made meanwhile.
-  check_files_differ(options, source)
-  var checksum = Xxh64.new()
-  io.save_with(options.listing.path(), add => readable.write_listing(compiled, line => {
-    checksum.add(line)
-    add(line)
-  }))
-
-  checksum.digest()
-}
-
-fn is_device(output: cli.File) -> Bool { io.stat(output.path())?.kind == :char_device }
-
-// Neither file is replaced until the disk holds all of both, and the table is replaced last.
-// Returns the listing's checksum.
-fn replace_outputs(compiled: Table, options: Options, source: io.File?) -> u64 {
-  check_files_differ(options, source)
-  binary_path = options.binary.path()
-  var checksum: u64 = 0
-  if is_device(options.binary) {
-    // Only `save_with` takes /dev/null, and it refuses any other device.
-    io.save_with(binary_path, add => add(binary.encode(compiled)))
-    checksum = save_listing(compiled, options, source)
-  } else {
-    file_changes.save_by_writer(binary_path, (edit writer) => {
-      writer.add(binary.encode(compiled))
-      writer.sync()
-      checksum = save_listing(compiled, options, source)
-    })
-  }
-
-  // Two names can't always be matched until their file exists, as when one is a link to the other.
-  if are_outputs_one_file(options) {
-    fail Failure.write_failed("the listing was lost, since --table names the same file")
-  }
-
-  checksum
-}
-
-// Whether the listing has been replaced by another since this run saved it. With /dev/null for an
-// output, there's no pair for that to spoil.
-fn is_overtaken(options: Options, checksum: u64) -> Bool {
-  if is_device(options.binary) or is_device(options.listing) { return false }
-  var found = Xxh64.new()
-  io.open(options.listing.path()).read_with(f: piece => found.add(piece))
-  found.digest() != checksum
-}
-
-const max_attempts = 10
-
-// Other runs may be saving the same outputs. Whichever replaces a table last then finds its own
-// listing still there, or goes again, so the two end up from one run.
-//
-// There's nothing to lock instead: the outputs may not exist yet, and are replaced by each save,
-// and package.stet keeps the program out of the rest of their folders.
-fn save(compiled: Table, options: Options, source: io.File?) {
-  // It succeeds only if it has found its own listing since it last replaced the table.
-  claim if succeeds {
-    last replace_outputs(compiled, options) returned checksum
-      and last is_overtaken(options, checksum) returned false
-      and after replace_outputs returned _ { is_overtaken returned false }
-  }
-
-  // `Backoff.wait` would bring in tasks, which slow every run by a tenth.
-  var delays = backoff.Backoff.new(first_delay: 50ms)
-  for attempt in 0..max_attempts {
-    if attempt > 0 { _ = Timer.sleep(delays.next_delay()) }
-    checksum = replace_outputs(compiled, options, source)
-    if not is_overtaken(options, checksum) { return }
-  }
-
-  fail Failure.write_failed(
-    "another run is writing its output, {options.listing.text()}, so that may not match the table"
-  )
-}
-
 spec fn may_write(path: Path, options: Options) -> Bool {
   (path == options.binary.path() or path == options.listing.path())
     and compile returned _
-    and after compile returned _ { check_files_differ(options) returned _ }
+    and after compile returned _ {
+      any RunFiles.check_differ(checked) returned _ { checked.are_named_by(options) }
+    }
 }
 
 fn run(options: Options) {
@@ -219,16 +88,17 @@ fn run(options: Options) {
     any compile_file(file, used) returned compiled {
       file == options.schedule
         and used.is_spelled(options.scale)
-        and save(compiled, options) returned _
+        and (any RunFiles.save(files, saved) returned _ {
+          files.are_named_by(options) and saved == compiled
+        })
         and io.printed() == readable.report(compiled)
     }
   }
 
   scale = parse_scale(options.scale)
-  check_files_differ(options, none)
-  source = hold(options.schedule) catch e { fail Failure.cannot_start("{e}") }
+  files = RunFiles.open(options)
   compiled = compile_file(options.schedule, scale)
-  save(compiled, options, source) catch io.Error(e) { fail Failure.write_failed("{e}") }
+  files.save(compiled) catch io.Error(e) { fail Failure.write_failed("{e}") }
   io.write_stdout(readable.report(compiled)) catch e {
     fail Failure.write_failed("the files were saved, but the report was lost: {e}")
   }
