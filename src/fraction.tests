@@ -1,7 +1,7 @@
+import ./constants { is_same_number, number }
+
 fn reads_as(text: Str, numerator: u64, denominator: u64) -> Bool {
-  parsed = Fraction.parse(text) else return false
-  expected = Fraction.of(numerator, denominator)
-  parsed.is_at_most(expected) and expected.is_at_most(parsed)
+  is_same_number(number(text), Fraction.of(numerator, denominator))
 }
 
 test "each way of writing a constant is read exactly" {

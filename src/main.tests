@@ -282,10 +282,16 @@ test "scaled decays keep their shape, and underflow by their scaled values" with
   })
 }
 
-test "the tolerance goes by the scaled values, and `above` isn't scaled" with scenarios {
-  decay = "format UQ0.8\npeak 1/2\nsteps 4\nstep-decay steps=4 from=1/2 factor=1/4 every=1\n"
+const steep_decay =
+  "format UQ0.8\npeak 1/2\nsteps 4\nstep-decay steps=4 from=1/2 factor=1/4 every=1\n"
+
+test "the tolerance goes by the scaled values" with scenarios {
   message = "in: step 3, in phase 1 (step-decay), is too coarse in UQ0.8; "
     + "the tolerance needs 10 fraction bits"
+  expect_refusal(steep_decay + "tolerance 0", "{command} --scale 1/8", 1, message)
+}
+
+test "`above` isn't scaled" with scenarios {
   report = """
     format UQ0.8, in 1-byte little-endian words
     4 entries
@@ -294,13 +300,9 @@ test "the tolerance goes by the scaled values, and `above` isn't scaled" with sc
     phase 1 begins at step 0: step-decay, 4 steps
 
     """
-  if each(false, true) {
-    with_schedule(decay + "tolerance 0 above=1/1024", () => {
-      expect run_command("{command} --scale 1/8") == CommandResult { stdout: report }
-    })
-  } else {
-    expect_refusal(decay + "tolerance 0", "{command} --scale 1/8", 1, message)
-  }
+  with_schedule(steep_decay + "tolerance 0 above=1/1024", () => {
+    expect run_command("{command} --scale 1/8") == CommandResult { stdout: report }
+  })
 }
 
 test "a scale can't lift an entry above the declared peak, or out of the format" with scenarios {
@@ -334,15 +336,16 @@ test "a scale that isn't a number greater than 0 exits with 2" with scenarios {
   expect_refusal(each(valid, "not a schedule"), "{command} --scale {scale}", 2, message)
 }
 
-test "an exponent past the limit is refused for that reason" with scenarios {
-  rule = "has to be a number whose exponent is from -9999 to 9999"
-  if each(false, true) {
-    message = "in:5: `value` {rule}, but is `1e-10000`"
-    expect_refusal(header + "constant steps=1 value=1e-10000", command, 1, message)
-  } else {
-    scale = each("1e-10000", "1e10000")
-    expect_refusal(valid, "{command} --scale {scale}", 2, "--scale {rule}, but is `{scale}`")
-  }
+const limit = "has to be a number whose exponent is from -9999 to 9999"
+
+test "a schedule's exponent that's past the limit is refused for that reason" with scenarios {
+  message = "in:5: `value` {limit}, but is `1e-10000`"
+  expect_refusal(header + "constant steps=1 value=1e-10000", command, 1, message)
+}
+
+test "a scale's exponent that's past the limit is refused for that reason" with scenarios {
+  scale = each("1e-10000", "1e10000")
+  expect_refusal(valid, "{command} --scale {scale}", 2, "--scale {limit}, but is `{scale}`")
 }
 
 // Each place for a constant in a schedule, as the parameter's name and a line with K in that place.
@@ -370,11 +373,11 @@ test "anywhere, a constant's exponent is blamed just if a smaller one would do" 
   end = each("", ".5", "/3", "x")
   far = "{start}{i128(excess) + 10_000}{"0".repeat(zeros)}{end}"
   near = "{start}1{end}"
-  rule = "has to be a number whose exponent is from -9999 to 9999, but is `{far}`"
+  rule = "{limit}, but is `{far}`"
 
   expect (scale_complaint(far) == "--scale {rule}") == (Scale.parse(near) is not none)
   for (name, line) in constant_places {
-    expect (line_complaint(line.replace("K", far)) == "`{name}` {rule}")
+    expect (parser.complaint(line.replace("K", far)) == "`{name}` {rule}")
       == (Fraction.parse(near) is not none)
   }
 }
@@ -382,15 +385,6 @@ test "anywhere, a constant's exponent is blamed just if a smaller one would do" 
 fn scale_complaint(text: Str) -> Text {
   _ = parse_scale(text) catch :cannot_start(message) { return message }
   panic("the scale was accepted")
-}
-
-fn line_complaint(line: Str) -> Text {
-  _ = parser.parse(line) catch mistake {
-    expect mistake.line == 1
-    return mistake.message
-  }
-
-  panic("the line was accepted")
 }
 
 test "exponents at the limit are accepted" with scenarios {
@@ -474,7 +468,7 @@ fn all_files() -> List<(Text, Text?)> {
 }
 
 test "however an output becomes the schedule before saving, no file changes" with scenarios {
-  output: Path = if each(false, true) { "bin" } else { "hex" }
+  output: Path = each("bin", "hex")
   meddling = each(Meddling.all)
   with_schedule(valid, () => {
     (outcome, meddled_files) = run_with_meddling(each(1..=operation_after_compiling()), () => {
@@ -572,7 +566,8 @@ test "in any order, by any names, runs that share their outputs leave a pair" wi
     })
 
     names = all_files().map(file => file.0)
-    if each(false, true) {
+    are_outputs_new = each(false, true)
+    if are_outputs_new {
       remove_file("bin")
       remove_file("hex")
     }

@@ -1,13 +1,13 @@
 const header = "format UQ1.8\npeak 1\nsteps 4\n"
 
 // Returns the message for a mistake in the line that follows a valid header.
-fn complaint(line: Str) -> Text {
+pub fn complaint(line: Str) -> Text {
   _ = parse(header + line) catch e {
     expect e.line == 4
     return e.message
   }
 
-  "no mistake"
+  panic("the line was accepted")
 }
 
 test "each piece is read with its parameters, in any order" {
@@ -92,6 +92,7 @@ test "a count can be as large as 2^48, and no larger" {
 }
 
 test "a mistake in a line is explained" {
+  expect parse("peak") fails Mistake { line: 1, message: "`peak` takes one value" }
   expect complaint("peak 2") == "`peak` is given twice"
   expect complaint("steps") == "`steps` takes one value"
   expect complaint("format fit8") == "`format` is given twice"

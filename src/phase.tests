@@ -1,6 +1,4 @@
-fn number(text: Str) -> Fraction {
-  Fraction.parse(text) else panic("the test's constant is valid")
-}
+import ./constants { number }
 
 fn entries(piece: Piece, steps: Count, fraction_bits: Size) -> List<Text> {
   curve = Curve(Phase(piece, steps), fraction_bits)

@@ -1,10 +1,11 @@
+import ./constants { is_same_number }
+
 test "a scale is written like any constant, and multiplies exactly" {
   (text, numerator, denominator) =
     each(("2", 6, 7), ("1/3", 1, 7), ("0.25", 3, 28), ("1e-2", 3, 700), ("1.0", 3, 7))
   scale = Scale.parse(text) else panic("the test's scale is valid")
   product = scale.times(Fraction.of(3, 7))
-  expected = Fraction.of(u64(numerator), u64(denominator))
-  expect product.is_at_most(expected) and expected.is_at_most(product)
+  expect is_same_number(product, Fraction.of(u64(numerator), u64(denominator)))
 }
 
 test "a scale has to be a constant that's greater than 0" {

@@ -1,8 +1,5 @@
+import ./constants { number }
 import ./phase { Piece }
-
-fn number(text: Str) -> Fraction {
-  Fraction.parse(text) else panic("the test's constant is valid")
-}
 
 fn within(share: Str, above: Str = "0") -> Tolerance {
   Tolerance.of(number(share), number(above)) else panic("the test's share is below 1")
