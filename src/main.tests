@@ -99,3 +99,33 @@ test "a schedule within its tolerance is accepted, even if it underflows" with s
     expect run_command(command) == CommandResult { stdout: report }
   })
 }
+
+test "a value of nearly twice the peak passes, if its entry is within the peak" with scenarios {
+  report = """
+    format UQ0.8, in 1-byte little-endian words
+    1 entry
+    peak entry 0x01 = 0.00390625, first at step 0
+    phase 1 begins at step 0: constant, 1 step
+
+    """
+  with_schedule("format UQ0.8\npeak 1/256\nsteps 1\nconstant steps=1 value=0.0078\n", () => {
+    expect run_command(command) == CommandResult { stdout: report }
+  })
+}
+
+test "a byte-order mark, leading zeros and entries of 128 bits are accepted" with scenarios {
+  schedule = "\u{feff}format fit0128\npeak 1e20\nsteps 3\n"
+    + "constant steps=1 value=1e-00001\nwarmup to=2e19 from=1/3 steps=2"
+  peak = "10000000000000000000.166666666666666666630526594250483185533084906637668609619140625"
+  report = """
+    format UQ64.64, in 16-byte little-endian words
+    3 entries
+    peak entry 0x8ac7230489e800002aaaaaaaaaaaaaaa = {peak}, first at step 2
+    phase 1 begins at step 0: constant, 1 step
+    phase 2 begins at step 1: warmup, 2 steps
+
+    """
+  with_schedule(schedule, () => {
+    expect run_command(command) == CommandResult { stdout: report }
+  })
+}

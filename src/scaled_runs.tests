@@ -147,3 +147,44 @@ test "a scale that isn't a number greater than 0 exits with 2" with scenarios {
     "--scale has to be a number greater than 0, such as 2, 1/3, 0.25 or 1e-2, but is `{scale}`"
   expect_refusal(each(valid, "not a schedule"), "{command} --scale {scale}", 2, message)
 }
+
+// The steps and phases of examples/small.schedule.
+const small_run = """
+  steps 10000
+  warmup steps=500 from=0 to=3e-4
+  constant steps=1500 value=3e-4
+  step-decay steps=3000 from=3e-4 factor=2/3 every=1000
+  polynomial-decay steps=4000 from=1e-4 to=1e-5 power=2
+  inverse-time-decay steps=1000 from=1e-5 rate=1/100
+  """
+
+test "a schedule that reaches its peak can't be scaled up" with scenarios {
+  message = "in: step 251, in phase 1 (warmup), exceeds the declared peak"
+  expect_refusal("format UQ0.32\npeak 3e-4\n{small_run}", "{command} --scale 2", 1, message)
+}
+
+test "a fitted format cancels a scale that's a power of two" with scenarios {
+  with_schedule("format fit16\npeak 12e-4\n{small_run}", () => {
+    expect run_command("{command} --scale 4").stdout.starts_with("format UQ-9.25,")
+    at_the_top = read_file_bytes("bin")
+    expect run_command("{command} --scale 1/4").stdout.starts_with("format UQ-13.29,")
+    expect read_file_bytes("bin") == at_the_top
+  })
+}
+
+test "a format that's written for the top of a sweep has lower entries below it" with scenarios {
+  report = """
+    format UQ-9.25, in 2-byte little-endian words
+    10,000 entries
+    peak entry 0x09d4 = 0.00007498264312744140625, first at step 500
+    phase 1 begins at step 0: warmup, 500 steps
+    phase 2 begins at step 500: constant, 1,500 steps
+    phase 3 begins at step 2000: step-decay, 3,000 steps
+    phase 4 begins at step 5000: polynomial-decay, 4,000 steps
+    phase 5 begins at step 9000: inverse-time-decay, 1,000 steps
+
+    """
+  with_schedule("format UQ-9.25\npeak 12e-4\n{small_run}", () => {
+    expect run_command("{command} --scale 1/4") == CommandResult { stdout: report }
+  })
+}
