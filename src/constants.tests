@@ -2,7 +2,7 @@
 import ./fraction { Fraction }
 
 pub fn number(text: Str) -> Fraction {
-  Fraction.parse(text) else panic("the test's constant is valid")
+  Fraction.parse(text) catch _ { panic("the test's constant is valid") }
 }
 
 // A Fraction isn't reduced to lowest terms, so `==` would tell 1/2 from 2/4.

@@ -1,7 +1,7 @@
 // The limit on a constant's exponent, in a schedule and in `--scale`.
 import server/scenarios { CommandResult, run_command }
 import ./fraction { Fraction }
-import ./main { command, expect_refusal, header, scale_complaint, valid, with_schedule }
+import ./main { command, expect_refusal, header, valid, with_schedule }
 import ./parser
 import ./scale { Scale }
 
@@ -44,11 +44,21 @@ test "anywhere, a constant's exponent is blamed just if a smaller one would do" 
   near = "{start}1{end}"
   rule = "{limit}, but is `{far}`"
 
-  expect (scale_complaint(far) == "--scale {rule}") == (Scale.parse(near) is not none)
+  expect scale_complaint(far) is some(message)
+    and (message == "--scale {rule}") == (scale_complaint(near) is none)
   for (name, line) in constant_places {
-    expect (parser.complaint(line.replace("K", far)) == "`{name}` {rule}")
-      == (Fraction.parse(near) is not none)
+    expect (parser.complaint(line.replace("K", far)) == "`{name}` {rule}") == is_constant(near)
   }
+}
+
+fn is_constant(text: Str) -> Bool {
+  _ = Fraction.parse(text) catch _ { return false }
+  true
+}
+
+fn scale_complaint(text: Str) -> Text? {
+  _ = Scale.parse(text) catch e { return e.message }
+  none
 }
 
 test "exponents at the limit are accepted" with scenarios {

@@ -10,8 +10,20 @@ pub type Fraction { pub readonly numerator: Nat, pub readonly denominator: Nat }
 // Without a limit, a few characters such as 1e-99999999999 would ask for gigabytes of digits.
 const max_exponent = 9999
 
-// What a message asks for in place of a constant whose exponent is past the limit.
-pub const exponent_rule: Text = "a number whose exponent is from -{max_exponent} to {max_exponent}"
+type Exponent = Int where -max_exponent <= it <= max_exponent
+
+// Why a text isn't a constant.
+pub type BadConstant =
+  | malformed
+  | excessive_exponent(mantissa: Fraction)  // The number is otherwise well written.
+
+// What a message asks for in its place.
+pub fn BadConstant.expected(self) -> Text {
+  match self {
+    :malformed => "a number with no sign, such as 2, 1/3, 0.001 or 3e-4"
+    :excessive_exponent(_) => "a number whose exponent is from -{max_exponent} to {max_exponent}"
+  }
+}
 
 pub spec fn Fraction.value(self) -> Ratio { ratio(@numerator.value(), @denominator.value()) }
 
@@ -51,54 +63,55 @@ pub fn quotient(dividend: Nat, divisor: Nat) -> Nat {
   division.quotient
 }
 
-pub spec fn Fraction.is_spelled(self, text: [u8]) -> Bool {
-  read_constant(text) is some(number) and @value().is_same_number(number)
-}
+pub spec fn Fraction.is_spelled(self, text: [u8]) -> Bool { @is_reading_of(read_constant(text)) }
 
 // Reads a constant that's written as 3, 1/3, 0.001 or 2.5e-4.
-pub fn Fraction.parse(text: Str) -> Fraction? {
+pub fn Fraction.parse(text: Str) -> Fraction {
   // Every constant is read as exactly the number that it spells, and nothing else is accepted.
-  claim is_reading(result, read_constant(text))
+  claim succeeds == (read_constant(text) is not none)
+  claim if succeeds { result.is_spelled(text) }
 
   (above, some(below)) = text.cut('/') else return parse_scientific(text)
-  denominator = try parse_digits(below)
-  if denominator.is_zero() { return none }
-  Fraction(try parse_digits(above), denominator)
+  denominator = parse_digits(below) else fail BadConstant.malformed
+  if denominator.is_zero() { fail BadConstant.malformed }
+  numerator = parse_digits(above) else fail BadConstant.malformed
+  Fraction(numerator, denominator)
 }
 
-// If the text would be a constant, but its exponent is past the limit, returns the number that
-// comes before the exponent.
-pub fn before_excessive_exponent(text: Str) -> Fraction? {
-  mark = try text.bytes.find_where(c => c is 'e' | 'E')
-  is_excessive = (not (-max_exponent <= text[mark + 1..].parse_int() <= max_exponent)) catch e {
-    e is :too_large
-  }
-
-  if is_excessive { parse_decimal(text[..mark], 0) } else { none }
+spec fn Fraction.is_reading_of(self, written: Ratio?) -> Bool {
+  written is some(number) and @value().is_same_number(number)
 }
 
-spec fn is_reading(parsed: Fraction?, written: Ratio?) -> Bool {
-  fraction = parsed else return written is none
-  written is some(number) and fraction.value().is_same_number(number)
-}
-
-fn parse_scientific(text: Str) -> Fraction? {
-  claim is_reading(result, read_scientific(text))
+fn parse_scientific(text: Str) -> Fraction {
+  claim succeeds == (read_scientific(text) is not none)
+  claim if succeeds { result.is_reading_of(read_scientific(text)) }
 
   mark = text.bytes.find_where(c => c is 'e' | 'E') else return parse_decimal(text, 0)
-  exponent = try text[mark + 1..].to_int()
-  if not (-max_exponent <= exponent <= max_exponent) { return none }
+  exponent = parse_exponent(text[mark + 1..])
+    else fail BadConstant.excessive_exponent(parse_decimal(text[..mark], 0))
   parse_decimal(text[..mark], exponent)
 }
 
+// Returns none for a whole number that's past the limit.
+fn parse_exponent(text: Str) -> Exponent? {
+  Exponent.of(text.parse_int()) catch e {
+    match e {
+      :too_large => none
+      :malformed => fail BadConstant.malformed
+    }
+  }
+}
+
 // Returns the number times ten to the power `exponent`.
-fn parse_decimal(text: Str, exponent: Int) -> Fraction? {
-  require -max_exponent <= exponent <= max_exponent
-  claim is_reading(result, read_decimal(text).map(number => number.times_ten_to_the(exponent)))
+fn parse_decimal(text: Str, exponent: Exponent) -> Fraction {
+  claim succeeds == (read_decimal(text) is not none)
+  claim if succeeds {
+    result.is_reading_of(read_decimal(text).map(number => number.times_ten_to_the(exponent)))
+  }
 
   (units, after_point) = text.cut('.')
   decimals = after_point else ""
-  digits = try parse_digits("{units}{decimals}")
+  digits = parse_digits("{units}{decimals}") else fail BadConstant.malformed
   proof notation.digits_join(units, decimals, 10)
   ten = Nat.from_u64(10)
   shift = exponent - decimals.size

@@ -19,10 +19,10 @@ test "each way of writing a constant is read exactly" {
 }
 
 test "any fraction reads back" (numerator: u64, denominator: u64) {
-  expect if denominator == 0 {
-    Fraction.parse("{numerator}/0") is none
+  if denominator == 0 {
+    expect Fraction.parse("{numerator}/0") fails :malformed
   } else {
-    reads_as("{numerator}/{denominator}", numerator, denominator)
+    expect reads_as("{numerator}/{denominator}", numerator, denominator)
   }
 }
 
@@ -34,14 +34,17 @@ test "a constant may have more digits than `big` reads by default" {
 test "what isn't a constant is refused" {
   text =
     each("", ".", "-1", "+1", "1/", "/2", "1/2/3", "0.5/2", "1.2.3", "e3", "1e", "1e1.5", "nan")
-  expect Fraction.parse(text) is none
-  expect Fraction.parse(each("1e2E3", "1E2e3", "1e2/3", "1/2e3", ".e1", "1_000", "٣", "é1e1"))
-    is none
+  expect Fraction.parse(text) fails :malformed
+  expect Fraction.parse(
+    each("1e2E3", "1E2e3", "1e2/3", "1/2e3", ".e1", "1_000", "٣", "é1e1")
+  ) fails :malformed
 }
 
 test "an exponent has at most four digits" {
-  expect Fraction.parse(each("1e9999", "1e-9999")) is not none
-  expect Fraction.parse(each("1e10000", "1e-10000", "1e-9223372036854775808")) is none
+  expect Fraction.parse(each("1e9999", "1e-9999")) succeeds
+  expect Fraction.parse(
+    each("1e10000", "1e-10000", "1e-9223372036854775808")
+  ) fails :excessive_exponent(_)
 }
 
 test "scaling rounds down" {

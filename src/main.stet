@@ -11,7 +11,6 @@ import system
 import xxh { Xxh64 }
 import ./binary
 import ./compiled { Table, compile }
-import ./fraction
 import ./grammar { describes, lines_of }
 import ./parser
 import ./readable
@@ -31,17 +30,6 @@ Options is cli.Cli {
 
 // The ways that a run can fail. Each one holds the message for the user.
 type Failure = rejected(Text) | cannot_start(Text) | write_failed(Text)
-
-fn parse_scale(text: Str) -> Scale {
-  Scale.parse(text) else {
-    expected: Str = match fraction.before_excessive_exponent(text) {
-      some(number) if not number.is_zero() => fraction.exponent_rule
-      else => "a number greater than 0, such as 2, 1/3, 0.25 or 1e-2"
-    }
-
-    fail Failure.cannot_start("--scale has to be {expected}, but is `{text}`")
-  }
-}
 
 fn compile_file(file: cli.File, scale: Scale) -> Table {
   // The table is that of the schedule in this file, at this scale.
@@ -95,7 +83,7 @@ fn run(options: Options) {
     }
   }
 
-  scale = parse_scale(options.scale)
+  scale = Scale.parse(options.scale) catch e { fail Failure.cannot_start(e.message) }
   files = RunFiles.open(options)
   compiled = compile_file(options.schedule, scale)
   files.save(compiled) catch io.Error(e) { fail Failure.write_failed("{e}") }

@@ -25,11 +25,6 @@ pub fn all_files() -> List<(Text, Text?)> {
   main_host().run_function(() => io.list_names(".")).map(name => (name, read_file(name)))
 }
 
-pub fn scale_complaint(text: Str) -> Text {
-  _ = parse_scale(text) catch :cannot_start(message) { return message }
-  panic("the scale was accepted")
-}
-
 test "a schedule becomes a table, a listing and a report" with scenarios {
   with_schedule(valid, () => {
     report = """

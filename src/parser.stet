@@ -216,12 +216,7 @@ fn Parameters.count(edit self, name: Str) -> Count { parse_count(name, @text(nam
 fn parse_fraction(name: Str, text: Str) -> Fraction {
   claim if succeeds { result.is_spelled(text) }
 
-  if Fraction.parse(text) is some(number) { return number }
-  if fraction.before_excessive_exponent(text) is not none {
-    fail bad_value(name, fraction.exponent_rule, text)
-  }
-
-  fail bad_value(name, "a number with no sign, such as 2, 1/3, 0.001 or 3e-4", text)
+  Fraction.parse(text) catch e { fail bad_value(name, e.expected(), text) }
 }
 
 fn parse_count(name: Str, text: Str) -> Count {

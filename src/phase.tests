@@ -83,7 +83,7 @@ test "a scale multiplies every step of each piece, before it's rounded" {
     (:polynomial_decay(half, tenth, 2), ["24", "15", "9", "6"]),
     (:inverse_time_decay(tenth, one), ["4", "2", "1", "1"]),
   ]
-  triple = Scale.parse("3") else panic("the test's scale is valid")
+  triple = Scale.parse("3")
   for (piece, expected) in cases {
     phase = Phase(piece, 4)
     scaled = phase.scaled(triple)

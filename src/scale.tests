@@ -3,12 +3,13 @@ import ./constants { is_same_number }
 test "a scale is written like any constant, and multiplies exactly" {
   (text, numerator, denominator) =
     each(("2", 6, 7), ("1/3", 1, 7), ("0.25", 3, 28), ("1e-2", 3, 700), ("1.0", 3, 7))
-  scale = Scale.parse(text) else panic("the test's scale is valid")
-  product = scale.times(Fraction.of(3, 7))
+  product = Scale.parse(text).times(Fraction.of(3, 7))
   expect is_same_number(product, Fraction.of(u64(numerator), u64(denominator)))
 }
 
 test "a scale has to be a constant that's greater than 0" {
-  expect Scale.parse(each("0", "0.0", "0/3", "0e5", "-1", "+2", "2x", "1/0", "", "1e10000")) is none
-  expect Scale.parse(each("1e-9999", "1e9999")) is not none
+  expect Scale.parse(
+    each("0", "0.0", "0/3", "0e5", "-1", "+2", "2x", "1/0", "", "1e10000")
+  ) fails BadScale { .. }
+  expect Scale.parse(each("1e-9999", "1e9999")) succeeds
 }
