@@ -18,7 +18,7 @@ pub fn of_power(base: Fraction, exponent: Size, precision: Size) -> Bounds {
   require exponent >= 1
   claim result.enclose(base.value().to_the(exponent), precision)
 
-  low = base.scaled_floor(precision)
+  low = base.shifted_floor(precision)
   Bounds { low, high: low.add(Nat.from_u64(1)) }.raise(
     exponent,
     precision,
@@ -38,9 +38,9 @@ pub fn power_exceeds(base: Fraction, exponent: Size, limit: Fraction) -> Bool {
   var precision: Size = 128
   while precision < exact_bits / 16 {
     power = of_power(base, exponent, precision)
-    scale = Nat.from_u64(1).shl(precision)
-    if Fraction(power.high, scale).is_at_most(limit) { return false }
-    if not Fraction(power.low, scale).is_at_most(limit) { return true }
+    one = Nat.from_u64(1).shl(precision)
+    if Fraction(power.high, one).is_at_most(limit) { return false }
+    if not Fraction(power.low, one).is_at_most(limit) { return true }
     precision *= 2
   }
 
@@ -94,18 +94,13 @@ proof fn product_is_enclosed(
 
   claim product.enclose(x.times(y), precision)
 
-  scale = big.power(2, precision)
-  lows = ratio(first.low.value(), scale).times(ratio(second.low.value(), scale))
-  highs = ratio(first.high.value(), scale).times(ratio(second.high.value(), scale))
+  one = big.power(2, precision)  // This stands for 1 in fixed point.
+  lows = ratio(first.low.value(), one).times(ratio(second.low.value(), one))
+  highs = ratio(first.high.value(), one).times(ratio(second.high.value(), one))
 
   // The product of the low ends is at most x * y, which is at most the product of the high ends.
-  exact.product_keeps_order(ratio(first.low.value(), scale), x, ratio(second.low.value(), scale), y)
-  exact.product_keeps_order(
-    x,
-    ratio(first.high.value(), scale),
-    y,
-    ratio(second.high.value(), scale),
-  )
-  exact.order_is_transitive(ratio(product.low.value(), scale), lows, x.times(y))
-  exact.order_is_transitive(x.times(y), highs, ratio(product.high.value(), scale))
+  exact.product_keeps_order(ratio(first.low.value(), one), x, ratio(second.low.value(), one), y)
+  exact.product_keeps_order(x, ratio(first.high.value(), one), y, ratio(second.high.value(), one))
+  exact.order_is_transitive(ratio(product.low.value(), one), lows, x.times(y))
+  exact.order_is_transitive(x.times(y), highs, ratio(product.high.value(), one))
 }

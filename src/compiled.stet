@@ -1,4 +1,4 @@
-// Compiles a schedule into its table. The claims on Table are the rules in NOTES.md.
+// Compiles a schedule into its table. The claims on Table are what's proved of a table's entries.
 import u128 { U128 }
 import ./fixed_point { FractionBits }
 import ./phase { Curve, Phase, are_scaled }
@@ -37,7 +37,7 @@ pub proof fn Table.is_rounded_once(self, written: [Phase], scale: Scale, index: 
   spec bits = @schedule.format.fraction_bits
 
   claim @entries[@starts[index] + step].value()
-    == scale.value().times(written[index].exact_value(step)).scaled_floor(bits)
+    == scale.value().times(written[index].exact_value(step)).shifted_floor(bits)
 
   @schedule.phases[index].every_step_is_scaled(written[index], scale, step, bits)
 }
@@ -154,7 +154,7 @@ fn append_phase(edit entries: List<U128>, schedule: Schedule, phase_index: Size)
 
   format = schedule.format
   curve = Curve(schedule.phases[phase_index], format.fraction_bits)
-  peak = schedule.peak.scaled_floor(format.fraction_bits)
+  peak = schedule.peak.shifted_floor(format.fraction_bits)
   coarse_step = schedule.tolerance?.first_coarse_step(curve, 0)
   var entry = curve.entry(0), run_end: Size = 1
   for step in 0..curve.phase.steps {
@@ -168,7 +168,7 @@ fn append_phase(edit entries: List<U128>, schedule: Schedule, phase_index: Size)
     }
 
     proof schedule.peak_is_a_floor(entry.value())
-    word = format.fit(entry)
+    word = format.to_word(entry)
       else fail Rejection { fault: :overflows_format, phase_index, step: entries.size }
     if entry.compare(peak) > 0 {
       fail Rejection { fault: :exceeds_peak, phase_index, step: entries.size }

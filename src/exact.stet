@@ -50,18 +50,18 @@ pub spec fn Ratio.is_at_most(self, other: Ratio) -> Bool {
 }
 
 // The floor of this number times 2^bits.
-pub spec fn Ratio.scaled_floor(self, bits: Int) -> Int {
+pub spec fn Ratio.shifted_floor(self, bits: Int) -> Int {
   if @denominator <= 0 { return 0 }
   (@numerator * big.power(2, bits)).floor_div(@denominator)
 }
 
-// An entry stands for entry / 2^bits. The scaled floor is the one entry that doesn't exceed the
+// An entry stands for entry / 2^bits. The shifted floor is the one entry that doesn't exceed the
 // number, while the next entry does.
-pub proof fn scaled_floor_is_the_floor(number: Ratio, bits: Int) {
+pub proof fn shifted_floor_is_the_floor(number: Ratio, bits: Int) {
   require number.denominator > 0
 
-  claim ratio(number.scaled_floor(bits), big.power(2, bits)).is_at_most(number)
-  claim not ratio(number.scaled_floor(bits) + 1, big.power(2, bits)).is_at_most(number)
+  claim ratio(number.shifted_floor(bits), big.power(2, bits)).is_at_most(number)
+  claim not ratio(number.shifted_floor(bits) + 1, big.power(2, bits)).is_at_most(number)
 }
 
 pub proof fn common_factor_cancels(factor: Int, numerator: Int, denominator: Int) {
@@ -70,7 +70,7 @@ pub proof fn common_factor_cancels(factor: Int, numerator: Int, denominator: Int
   claim (factor * numerator).floor_div(factor * denominator) == numerator.floor_div(denominator)
 }
 
-pub proof fn scaling_keeps_order(factor: Int, a: Int, b: Int) {
+pub proof fn common_factor_keeps_order(factor: Int, a: Int, b: Int) {
   require factor > 0
 
   claim (factor * a <= factor * b) == (a <= b)
@@ -79,16 +79,15 @@ pub proof fn scaling_keeps_order(factor: Int, a: Int, b: Int) {
 pub proof fn floor_keeps_order(lower: Ratio, higher: Ratio, bits: Int) {
   require lower.denominator > 0, higher.denominator > 0, lower.is_at_most(higher)
 
-  claim lower.scaled_floor(bits) <= higher.scaled_floor(bits)
+  claim lower.shifted_floor(bits) <= higher.shifted_floor(bits)
 
-  scaled_floor_is_the_floor(higher, bits)
-  scale = big.power(2, bits)
-  floor = lower.scaled_floor(bits)
-  prove floor * lower.denominator * higher.denominator
-    <= lower.numerator * scale * higher.denominator
+  shifted_floor_is_the_floor(higher, bits)
+  one = big.power(2, bits)  // This stands for 1 in fixed point.
+  floor = lower.shifted_floor(bits)
+  prove floor * lower.denominator * higher.denominator <= lower.numerator * one * higher.denominator
 
   // That's at most the same multiple of `higher`, since the two are in order.
-  prove lower.numerator * higher.denominator * scale <= higher.numerator * lower.denominator * scale
+  prove lower.numerator * higher.denominator * one <= higher.numerator * lower.denominator * one
 }
 
 pub proof fn order_is_transitive(a: Ratio, b: Ratio, c: Ratio) {
@@ -122,12 +121,12 @@ pub proof fn exponents_add(base: Ratio, m: Int, n: Int) {
 pub proof fn another_bit_doubles_the_floor(number: Ratio, bits: Int) {
   require number.denominator > 0, bits >= 0
 
-  claim 2 * number.scaled_floor(bits)
-    <= number.scaled_floor(bits + 1)
-    <= 2 * number.scaled_floor(bits) + 1
+  claim 2 * number.shifted_floor(bits)
+    <= number.shifted_floor(bits + 1)
+    <= 2 * number.shifted_floor(bits) + 1
 
-  scaled_floor_is_the_floor(number, bits)
-  scaled_floor_is_the_floor(number, bits + 1)
+  shifted_floor_is_the_floor(number, bits)
+  shifted_floor_is_the_floor(number, bits + 1)
   prove big.power(2, bits + 1) == 2 * big.power(2, bits)
 }
 

@@ -57,8 +57,8 @@ pub spec fn Format.holds(self, entry: Int) -> Bool {
   0 <= entry < big.power(2, @integer_bits + @fraction_bits)
 }
 
-// Returns none if the entry overflows this format.
-pub fn Format.fit(self, entry: Nat) -> U128? {
+// Returns the entry as it's stored, or none if it overflows this format.
+pub fn Format.to_word(self, entry: Nat) -> U128? {
   claim (result is not none) == @holds(entry.value())
   claim if result is some(word) { word.value() == entry.value() }
 
@@ -105,10 +105,10 @@ pub fn Format.hex(self, entry: U128) -> Text {
 pub fn Format.decimal(self, entry: U128) -> Text {
   claim @is_decimal_for(result, entry.value())
 
-  scaled = Nat.from_limbs([entry.low, entry.high]).mul(Nat.from_u64(5).pow(@fraction_bits))
-  prove scaled.value() == entry.value() * big.power(5, @fraction_bits)
+  digits = Nat.from_limbs([entry.low, entry.high]).mul(Nat.from_u64(5).pow(@fraction_bits))
+  prove digits.value() == entry.value() * big.power(5, @fraction_bits)
   proof tens_are_twos_and_fives(@fraction_bits)
-  with_point(scaled, @fraction_bits)
+  with_point(digits, @fraction_bits)
 }
 
 pub spec fn Format.is_decimal_for(self, text: [u8], entry: Int) -> Bool {
@@ -151,9 +151,9 @@ proof fn padding_keeps_value(number: Int, width: Int) {
 proof fn trimming_keeps_value(units: [u8], decimals: [u8], zeros: [u8]) {
   require every c in zeros { c == '0' }
 
-  spec scale = big.power(10, decimals.size)
+  spec denominator = big.power(10, decimals.size)
 
-  claim ratio(value_of_digits(units, 10) * scale + value_of_digits(decimals, 10), scale)
+  claim ratio(value_of_digits(units, 10) * denominator + value_of_digits(decimals, 10), denominator)
     .is_same_number(
       ratio(
         value_of_digits(units + decimals + zeros, 10),

@@ -16,8 +16,8 @@ test "the largest entry fits, and the next one overflows" (format: Format) {
   one = Nat.from_u64(1)
   limit = one.shl(format.bits())
   largest = limit.checked_sub(one) else panic("a power of two is at least 1")
-  expect format.fit(largest) == u128.max_value.shr(128 - format.bits())
-  expect format.fit(limit) is none
+  expect format.to_word(largest) == u128.max_value.shr(128 - format.bits())
+  expect format.to_word(limit) is none
 }
 
 test "an entry's decimal value is exact" {

@@ -49,8 +49,8 @@ pub fn Fraction.is_at_most(self, other: Fraction) -> Bool {
   @numerator.mul(other.denominator).compare(other.numerator.mul(@denominator)) <= 0
 }
 
-pub fn Fraction.scaled_floor(self, bits: Size) -> Nat {
-  claim result.value() == @value().scaled_floor(bits)
+pub fn Fraction.shifted_floor(self, bits: Size) -> Nat {
+  claim result.value() == @value().shifted_floor(bits)
 
   quotient(@numerator.shl(bits), @denominator)
 }

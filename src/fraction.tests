@@ -40,15 +40,15 @@ test "what isn't a constant is refused" {
   ) fails :malformed
 }
 
-test "an exponent has at most four digits" {
-  expect Fraction.parse(each("1e9999", "1e-9999")) succeeds
+test "an exponent is from -9999 to 9999, however many digits it has" {
+  expect Fraction.parse(each("1e9999", "1e-9999", "1e-00001")) succeeds
   expect Fraction.parse(
     each("1e10000", "1e-10000", "1e-9223372036854775808")
   ) fails :excessive_exponent(_)
 }
 
-test "scaling rounds down" {
-  expect Fraction.of(2, 3).scaled_floor(4) == Nat.from_u64(10)
-  expect Fraction.of(3, 4).scaled_floor(2) == Nat.from_u64(3)
-  expect Fraction.of(1, 3).scaled_floor(64) == Nat.from_u64(0x5555_5555_5555_5555)
+test "a shifted floor rounds down" {
+  expect Fraction.of(2, 3).shifted_floor(4) == Nat.from_u64(10)
+  expect Fraction.of(3, 4).shifted_floor(2) == Nat.from_u64(3)
+  expect Fraction.of(1, 3).shifted_floor(64) == Nat.from_u64(0x5555_5555_5555_5555)
 }

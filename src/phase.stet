@@ -1,10 +1,10 @@
 // The pieces that a schedule is made of, and the entry that each gives at a step.
-part direction, scaling
+part direction, scaled_phase
 
 import big { Nat }
 import ./exact { Ratio, ratio, whole }
 import ./fraction { Fraction }
-import ./scale { Scale }
+import ./scale { Scale, is_scaled_level }
 import ./span { Span, between, comparison_is_exact, floor_is_exact, value_rises_with_weight }
 
 pub type Count = Int where 1 <= it <= Size.max_items()
@@ -66,7 +66,7 @@ pub spec fn Phase.exact_value(self, step: Int) -> Ratio {
 }
 
 pub spec fn Phase.exact_entry(self, step: Int, fraction_bits: Int) -> Int {
-  @exact_value(step).scaled_floor(fraction_bits)
+  @exact_value(step).shifted_floor(fraction_bits)
 }
 
 pub spec fn Phase.is_above(self, step: Int, level: Ratio) -> Bool {

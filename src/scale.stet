@@ -12,8 +12,9 @@ pub spec fn Scale.value(self) -> Ratio { @multiplier.value() }
 
 pub spec fn Scale.is_spelled(self, text: [u8]) -> Bool { @multiplier.is_spelled(text) }
 
-pub spec fn Scale.takes(self, level: Fraction, scaled: Fraction) -> Bool {
-  scaled.value() == @value().times(level.value())
+// Whether this level is the written one times the scale.
+pub spec fn is_scaled_level(level: Fraction, written: Fraction, scale: Scale) -> Bool {
+  level.value() == scale.value().times(written.value())
 }
 
 pub fn Scale.one() -> Scale {
@@ -43,7 +44,7 @@ fn bad_scale(expected: Str, found: Str) -> BadScale {
 }
 
 pub fn Scale.times(self, level: Fraction) -> Fraction {
-  claim @takes(level, result)
+  claim is_scaled_level(result, level, self)
 
   Fraction(
     @multiplier.numerator.mul(level.numerator),

@@ -57,5 +57,5 @@ pub fn Schedule.new(
 
 // So an entry can be compared with the peak without any fractions.
 pub proof fn Schedule.peak_is_a_floor(self, entry: Int) {
-  claim @is_within_peak(entry) == (entry <= @peak.value().scaled_floor(@format.fraction_bits))
+  claim @is_within_peak(entry) == (entry <= @peak.value().shifted_floor(@format.fraction_bits))
 }

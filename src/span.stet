@@ -6,7 +6,7 @@ import ./exact { Ratio, ratio }
 import ./fraction { Fraction, quotient }
 
 // The entry at `weight` is the floor of (base + rise * weight) / denominator. Both `base` and
-// `rise` are already scaled by two to the number of fraction bits.
+// `rise` are already multiplied by two to the number of fraction bits.
 pub type Span { base: Nat, rise: Nat, denominator: Nat }
   claim @denominator.value() > 0
 
@@ -21,7 +21,7 @@ pub spec fn Span.value_at(self, weight: Ratio) -> Ratio {
   )
 }
 
-pub spec fn Span.floor_at(self, weight: Ratio) -> Int { @value_at(weight).scaled_floor(0) }
+pub spec fn Span.floor_at(self, weight: Ratio) -> Int { @value_at(weight).shifted_floor(0) }
 
 pub spec fn Span.joins(self, low: Ratio, high: Ratio, bits: Int) -> Bool {
   @base.value() == low.numerator * high.denominator * big.power(2, bits)
@@ -60,9 +60,9 @@ pub fn Span.at_power(self, factor: Fraction, exponent: Size) -> Nat {
   var precision: Size = 128
   while precision < exact_bits / 16 {
     weight = bounds.of_power(factor, exponent, precision)
-    scale = Nat.from_u64(1).shl(precision)
-    low = Fraction(weight.low, scale)
-    high = Fraction(weight.high, scale)
+    one = Nat.from_u64(1).shl(precision)
+    low = Fraction(weight.low, one)
+    high = Fraction(weight.high, one)
 
     // The exact entry is no lower than the one at `low`,
     proof floor_rises_with_weight(self, low.value(), factor.value().to_the(exponent))
@@ -99,7 +99,7 @@ pub proof fn floor_is_exact(span: Span, low: Ratio, high: Ratio, bits: Int, weig
   require span.joins(low, high, bits)
   require low.denominator > 0, high.denominator > 0, weight.denominator > 0
 
-  claim span.floor_at(weight) == between(low, high, weight).scaled_floor(bits)
+  claim span.floor_at(weight) == between(low, high, weight).shifted_floor(bits)
 
   numerator = span.base.value() * weight.denominator + span.rise.value() * weight.numerator
   denominator = span.denominator.value() * weight.denominator
@@ -120,19 +120,19 @@ pub proof fn comparison_is_exact(
   require span.joins(low, high, bits)
   require low.denominator > 0, high.denominator > 0, weight.denominator > 0
 
-  spec scale = big.power(2, bits)
+  spec one = big.power(2, bits)  // This stands for 1 in fixed point.
 
-  claim span.value_at(weight).is_at_most(ratio(level.numerator * scale, level.denominator))
+  claim span.value_at(weight).is_at_most(ratio(level.numerator * one, level.denominator))
     == between(low, high, weight).is_at_most(level)
 
-  scaled = span.value_at(weight)
+  shifted = span.value_at(weight)
   value = between(low, high, weight)
-  prove value.numerator * scale == low.denominator * scaled.numerator
-  prove value.denominator == low.denominator * scaled.denominator
-  exact.scaling_keeps_order(
+  prove value.numerator * one == low.denominator * shifted.numerator
+  prove value.denominator == low.denominator * shifted.denominator
+  exact.common_factor_keeps_order(
     low.denominator,
-    scaled.numerator * level.denominator,
-    level.numerator * scale * scaled.denominator,
+    shifted.numerator * level.denominator,
+    level.numerator * one * shifted.denominator,
   )
 }
 

@@ -168,7 +168,7 @@ proof fn Tolerance.shortfall_rearranged(self, value: Ratio, entry: Int, bits: In
     == value.is_at_most(@most(entry, bits))
 
   most = @most(entry, bits)
-  exact.scaling_keeps_order(
+  exact.common_factor_keeps_order(
     value.denominator,
     value.numerator * most.denominator,
     most.numerator * value.denominator,
@@ -200,7 +200,7 @@ proof fn Tolerance.most_keeps_order(
   claim value.is_at_most(@most(other, other_bits))
 
   share = @share.value()
-  exact.scaling_keeps_order(
+  exact.common_factor_keeps_order(
     share.denominator * (share.denominator - share.numerator),
     entry * big.power(2, other_bits),
     other * big.power(2, bits),
@@ -242,14 +242,14 @@ proof fn Tolerance.large_value_passes(self, phase: Phase, step: Int, bits: Int) 
 proof fn Tolerance.one_unit_is_within_share(self, value: Ratio, bits: Int) {
   require value.denominator > 0, not value.is_at_most(@safe_level(bits))
 
-  claim value.is_at_most(@most(value.scaled_floor(bits), bits))
+  claim value.is_at_most(@most(value.shifted_floor(bits), bits))
 
   // The floor loses less than one unit, and the share of this value is more than that.
-  exact.scaled_floor_is_the_floor(value, bits)
-  exact.scaling_keeps_order(
+  exact.shifted_floor_is_the_floor(value, bits)
+  exact.common_factor_keeps_order(
     @share.value().denominator,
     value.numerator * big.power(2, bits),
-    (value.scaled_floor(bits) + 1) * value.denominator,
+    (value.shifted_floor(bits) + 1) * value.denominator,
   )
 }
 

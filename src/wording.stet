@@ -1,6 +1,6 @@
 // What the listing, the report and a rejection have to say, byte for byte. The phases here are the
 // schedule's, so the claims in readable.stet hold what's printed to what its author specified.
-part loading
+part listing_proof
 
 import big
 import ./compiled { Rejection, Table }

@@ -74,9 +74,9 @@ def counted(count, singular, plural):
     return f"{count:,} {singular if count == 1 else plural}"
 
 
-def exact_decimal(entry, scale):
+def exact_decimal(entry, one):
     with localcontext(prec=200):
-        return f"{(Decimal(entry) / scale).normalize():f}"
+        return f"{(Decimal(entry) / one).normalize():f}"
 
 
 def shortfall(value, fraction_bits):
@@ -98,7 +98,7 @@ def needed_bits(phases, tolerance):
 
 def expected_outcome(integer_bits, fraction_bits, peak, tolerance, phases):
     name = f"UQ{integer_bits}.{fraction_bits}"
-    bits, scale = integer_bits + fraction_bits, 2**fraction_bits
+    bits, one = integer_bits + fraction_bits, 2**fraction_bits
     hex_digits = (bits + 3) // 4
     entries, headings, listed, lost = [], [], [], []
     for number, (keyword, _, values) in enumerate(phases, 1):
@@ -106,11 +106,11 @@ def expected_outcome(integer_bits, fraction_bits, peak, tolerance, phases):
         headings.append(f"phase {number} begins at step {len(entries)}: {keyword}, {length}")
         listed.append(f"// {headings[-1]}")
         for step_in_phase, value in enumerate(values):
-            entry, step = math.floor(value * scale), len(entries)
+            entry, step = math.floor(value * one), len(entries)
             problem = None
             if entry >= 2**bits:
                 problem = f"overflows {name}, which holds values below 2^{integer_bits}"
-            elif Fraction(entry, scale) > peak:
+            elif Fraction(entry, one) > peak:
                 problem = "exceeds the declared peak"
             elif tolerance and is_too_coarse(value, fraction_bits, tolerance):
                 problem = f"is too coarse in {name}; the tolerance needs {needed_bits(phases, tolerance)}"
@@ -130,7 +130,7 @@ def expected_outcome(integer_bits, fraction_bits, peak, tolerance, phases):
     report = [
         f"format {name}, in {width}-byte little-endian words",
         counted(len(entries), "entry", "entries"),
-        f"peak entry 0x{top:0{hex_digits}x} = {exact_decimal(top, scale)}, first at step {entries.index(top)}",
+        f"peak entry 0x{top:0{hex_digits}x} = {exact_decimal(top, one)}, first at step {entries.index(top)}",
         *([f"underflow in {counted(len(lost), 'step', 'steps')}, first at step {lost[0]}"] if lost else []),
         *headings,
     ]
@@ -140,7 +140,7 @@ def expected_outcome(integer_bits, fraction_bits, peak, tolerance, phases):
         "no fraction bits": fraction_bits == 0 and top > 0,
         "no integer bits": integer_bits == 0 and top > 0,
         "negative integer bits": integer_bits < 0 and top > 0,
-        "a value above 2^64": top > 2**64 * scale,
+        "a value above 2^64": top > 2**64 * one,
         "an entry of 128 bits": top >= 2**127,
         "a peak of 0": top == 0,
         "one underflow": len(lost) == 1,
@@ -189,13 +189,13 @@ def random_tolerance(values, fraction_bits):
     return Tolerance(Fraction(share), Fraction(above)), line
 
 
-def random_multiplier():
+def random_scale():
     """Returns the text of a K for --scale."""
     text = rng.choice(["1", "1/4", "0.5", "2", "4", "1/3", "1e-2", "1e-30", constant(1), constant(3)])
-    return text if Fraction(text) else random_multiplier()
+    return text if Fraction(text) else random_scale()
 
 
-def check_random_schedule(has_tolerance, multiplier=None):
+def check_random_schedule(has_tolerance, scale=None):
     fraction_bits = rng.choice([0, 0, 1, 8, 15, 31, 32, 63, 64, rng.randint(0, 64)])
     fewest, most = 0 if fraction_bits else 1, 128 - fraction_bits
     integer_bits = rng.choice([fewest, fewest, 1, 2, 64, most, rng.randint(fewest, most)])
@@ -207,8 +207,8 @@ def check_random_schedule(has_tolerance, multiplier=None):
     shrink = max(-integer_bits, 0)
     phases = [random_phase(rng.choice([1, below]), shrink) for _ in range(rng.randint(1, 4))]
     written_highest = max(value for phase in phases for value in phase.values)
-    if multiplier:
-        phases = [phase._replace(values=[Fraction(multiplier) * value for value in phase.values]) for phase in phases]
+    if scale:
+        phases = [phase._replace(values=[Fraction(scale) * value for value in phase.values]) for phase in phases]
     values = [value for phase in phases for value in phase.values]
     written_format = f"UQ{integer_bits}.{fraction_bits}"
     if rng.random() < 0.25:
@@ -216,10 +216,10 @@ def check_random_schedule(has_tolerance, multiplier=None):
         written_format, fraction_bits = f"fit{width}", fitted_fraction_bits(width, values)
         integer_bits = width - fraction_bits
 
-    top, scale = math.floor(max(values) * 2**fraction_bits), 2**fraction_bits
-    just_enough, just_short = Fraction(top, scale), Fraction(max(top * 1000 - 1, 0), scale * 1000)
+    top, one = math.floor(max(values) * 2**fraction_bits), 2**fraction_bits
+    just_enough, just_short = Fraction(top, one), Fraction(max(top * 1000 - 1, 0), one * 1000)
     peak = rng.choice([max(values), max(values), just_enough, just_short, level(below, shrink)])
-    if multiplier and rng.random() < 0.2:
+    if scale and rng.random() < 0.2:
         peak = written_highest
     lines = [
         f"format {written_format}",
@@ -234,12 +234,12 @@ def check_random_schedule(has_tolerance, multiplier=None):
     schedule = lines_of(lines)
 
     expected = expected_outcome(integer_bits, fraction_bits, Fraction(peak), tolerance, phases)
-    options = ["--scale", multiplier] if multiplier else []
+    options = ["--scale", scale] if scale else []
     for part, got, wanted in zip(Outcome._fields, actual_outcome(schedule, options), expected):
         assert got == wanted, f"{options}\n{schedule.decode()}{part} is {got!r:.600}\nand not {wanted!r:.600}"
 
-    if multiplier and Fraction(multiplier) != 1:
-        way = "up" if Fraction(multiplier) > 1 else "down"
+    if scale and Fraction(scale) != 1:
+        way = "up" if Fraction(scale) > 1 else "down"
         if expected.exit_code == 0 and top > 0:
             reached.update(f"a {phase.keyword} scaled {way}" for phase in phases)
         reached.update(case for case, holds in {
@@ -253,7 +253,7 @@ def check_random_schedule(has_tolerance, multiplier=None):
 for has_tolerance in [False] * 1300 + [True] * 700:
     check_random_schedule(has_tolerance)
 for has_tolerance in [False, True] * 300:
-    check_random_schedule(has_tolerance, random_multiplier())
+    check_random_schedule(has_tolerance, random_scale())
 
 keywords = ["warmup", "constant", "step-decay", "polynomial-decay", "inverse-time-decay"]
 wanted_cases = {

@@ -1,4 +1,5 @@
-// A simulator that loads the listing in place of the binary table gets the same entries.
+// Proves that a simulator which loads the listing in place of the binary table gets the same
+// entries.
 part of wording
 
 pub proof fn listing_reads_back(compiled: Table) {

@@ -6,19 +6,19 @@ part of phase
 pub spec fn Phase.is_scaled(self, written: Phase, scale: Scale) -> Bool {
   @steps == written.steps and match written.piece {
     :warmup(from, to) => @piece is :warmup(new_from, new_to)
-      and scale.takes(from, new_from)
-      and scale.takes(to, new_to)
-    :constant(value) => @piece is :constant(new_value) and scale.takes(value, new_value)
+      and is_scaled_level(new_from, from, scale)
+      and is_scaled_level(new_to, to, scale)
+    :constant(value) => @piece is :constant(new_value) and is_scaled_level(new_value, value, scale)
     :step_decay(from, factor, interval) => @piece is :step_decay(new_from, new_factor, new_interval)
-      and scale.takes(from, new_from)
+      and is_scaled_level(new_from, from, scale)
       and new_factor == factor
       and new_interval == interval
     :polynomial_decay(from, to, power) => @piece is :polynomial_decay(new_from, new_to, new_power)
-      and scale.takes(from, new_from)
-      and scale.takes(to, new_to)
+      and is_scaled_level(new_from, from, scale)
+      and is_scaled_level(new_to, to, scale)
       and new_power == power
     :inverse_time_decay(from, rate) => @piece is :inverse_time_decay(new_from, new_rate)
-      and scale.takes(from, new_from)
+      and is_scaled_level(new_from, from, scale)
       and new_rate == rate
   }
 }
@@ -51,7 +51,7 @@ pub proof fn Phase.every_step_is_scaled(self, written: Phase, scale: Scale, step
   spec product = scale.value().times(written.exact_value(step))
 
   claim @exact_value(step).is_same_number(product)
-  claim @exact_entry(step, bits) == product.scaled_floor(bits)
+  claim @exact_entry(step, bits) == product.shifted_floor(bits)
 
   value_follows_weight(self, step)
   value_follows_weight(written, step)
