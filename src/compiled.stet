@@ -1,7 +1,8 @@
 // Compiles a schedule into its table. The claims on Table are what's proved of a table's entries.
 import u128 { U128 }
+import ./curve { Curve }
 import ./fixed_point { FractionBits }
-import ./phase { Curve, Phase, are_scaled }
+import ./phase { Phase, are_scaled }
 import ./scale { Scale }
 import ./schedule { Schedule }
 import ./tolerance { Tolerance }
@@ -49,7 +50,12 @@ pub proof fn Table.warmup_never_decreases(self, index: Int, step: Int) {
 
   claim @entries[step - 1].value() <= @entries[step].value()
 
-  @schedule.phases[index].warmup_never_falls(step - @starts[index], @schedule.format.fraction_bits)
+  in_phase = step - @starts[index]
+  @schedule.phases[index].entries_are_in_order(
+    in_phase - 1,
+    in_phase,
+    @schedule.format.fraction_bits,
+  )
 }
 
 // With a tolerance, training never stalls on an entry of 0 at a step that `above` doesn't excuse.

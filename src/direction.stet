@@ -54,7 +54,7 @@ pub proof fn Phase.entries_are_in_order(self, lower: Int, higher: Int, bits: Int
   exact.floor_keeps_order(@exact_value(lower), @exact_value(higher), bits)
 }
 
-proof fn Phase.is_level_between(self, first: Int, last: Int, bits: Int) {
+pub proof fn Phase.is_level_between(self, first: Int, last: Int, bits: Int) {
   require 0 <= first <= last < @steps, @exact_entry(first, bits) == @exact_entry(last, bits)
 
   spec lowest = if @is_rising() { first } else { last }
@@ -75,7 +75,7 @@ pub proof fn Phase.stays_above(self, lower: Int, higher: Int, level: Ratio) {
 }
 
 // Which side of a level one step is on settles it for all of the steps to one side.
-proof fn Phase.crosses_once(self, at: Int, level: Ratio) {
+pub proof fn Phase.crosses_once(self, at: Int, level: Ratio) {
   require 0 <= at < @steps, level.denominator > 0
 
   claim every step in 0..@steps {

@@ -1,7 +1,8 @@
 // `format fitW` chooses the W-bit format that has the most fraction bits, and no overflow.
 import big
+import ./curve { Curve }
 import ./fixed_point { Format, FractionBits, Width }
-import ./phase { Curve, Phase }
+import ./phase { Phase }
 
 spec fn fits(phase: Phase, width: Int, fraction_bits: Int) -> Bool {
   every step in 0..phase.steps { phase.exact_entry(step, fraction_bits) < big.power(2, width) }

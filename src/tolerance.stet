@@ -1,9 +1,10 @@
 // How much of a step's exact value its entry may lose by being rounded down.
 import big { Nat }
+import ./curve { Curve }
 import ./exact { Ratio, ratio, whole }
 import ./fixed_point { FractionBits }
 import ./fraction { Fraction }
-import ./phase { Curve, Phase }
+import ./phase { Phase }
 
 pub type Tolerance { pub readonly share: Fraction, pub readonly above: Fraction }
   claim not whole(1).is_at_most(@share.value())
