@@ -137,11 +137,6 @@ pub fn compile(schedule: Schedule) -> Table {
   Table { schedule, entries, starts }
 }
 
-// A value that's very close to an entry is slow to round, and a phase may stay that close for all
-// of its steps. So it's checked this often for a run of one entry, which is then worked out just
-// once. A look that finds none costs as much as a step.
-const steps_between_looks = 64
-
 fn append_phase(edit entries: List<U128>, schedule: Schedule, phase_index: Size) {
   require phase_index < schedule.phases.size
   spec start = old entries.size
@@ -160,32 +155,33 @@ fn append_phase(edit entries: List<U128>, schedule: Schedule, phase_index: Size)
 
   format = schedule.format
   curve = Curve(schedule.phases[phase_index], format.fraction_bits)
-  peak = schedule.peak.shifted_floor(format.fraction_bits)
+
+  // A peak that's too high for the format can't be exceeded without an overflow.
+  peak = format.to_word(schedule.peak.shifted_floor(format.fraction_bits)) else u128.max_value
   coarse_step = schedule.tolerance?.first_coarse_step(curve, 0)
-  var entry = curve.entry(0), run_end: Size = 1
-  for step in 0..curve.phase.steps {
-    invariant every same in step..run_end {
-      curve.phase.exact_entry(same, format.fraction_bits) == entry.value()
+  first_step = entries.size
+  var step: Size = 0
+  while step < curve.phase.steps {
+    invariant step <= curve.phase.steps and entries.size == first_step + step
+    invariant every done in first_step..entries.size {
+      entries[done].value() == curve.phase.exact_entry(done - first_step, format.fraction_bits)
     }
 
-    if step >= run_end {
-      entry = curve.entry(step)
-      if step % steps_between_looks == 0 { run_end = curve.end_of_run(step, entry) }
+    run = curve.run_from(step)
+    proof schedule.peak_is_a_floor(run.entry.value())
+    word = format.to_word(run.entry)
+      else fail Rejection { fault: :overflows_format, phase_index, step: first_step + step }
+    if peak < word {
+      fail Rejection { fault: :exceeds_peak, phase_index, step: first_step + step }
     }
 
-    proof schedule.peak_is_a_floor(entry.value())
-    word = format.to_word(entry)
-      else fail Rejection { fault: :overflows_format, phase_index, step: entries.size }
-    if entry.compare(peak) > 0 {
-      fail Rejection { fault: :exceeds_peak, phase_index, step: entries.size }
-    }
-
-    if coarse_step == step and schedule.tolerance is some(tolerance) {
+    if coarse_step is some(coarse) and coarse < run.end and schedule.tolerance is some(tolerance) {
       fault = Fault.too_coarse(tolerance.needed_bits(schedule.phases))
-      fail Rejection { fault, phase_index, step: entries.size }
+      fail Rejection { fault, phase_index, step: first_step + coarse }
     }
 
-    entries.push(word)
+    for _ in step..run.end { entries.push(word) }
+    step = run.end
   }
 }
 

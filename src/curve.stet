@@ -40,9 +40,30 @@ pub fn Curve.entry(self, step: Size) -> Nat {
   }
 }
 
+// Steps in a row that share an entry. `end` is the step after the last of them.
+pub data Run { entry: Nat, end: Size }
+
+// A value that's very close to an entry is slow to round, and a phase may stay that close for all
+// of its steps. So it's searched this often for a long run, which is then worked out just once. A
+// search that finds none costs as much as a step.
+const steps_between_searches = 64
+
+// The run may be just this one step, even if the next has the same entry.
+pub fn Curve.run_from(self, start: Size) -> Run {
+  require start < @phase.steps
+  claim start < result.end <= @phase.steps
+  claim every step in start..result.end {
+    @phase.exact_entry(step, @fraction_bits) == result.entry.value()
+  }
+
+  entry = @entry(start)
+  end = if start % steps_between_searches == 0 { @end_of_run(start, entry) } else { start + 1 }
+  Run { entry, end }
+}
+
 // Returns the first step after `start` that has another entry, or else the phase's length. A phase
 // only moves one way, so it can leap over the steps between two that have the same entry.
-pub fn Curve.end_of_run(self, start: Size, entry: Nat) -> Size {
+fn Curve.end_of_run(self, start: Size, entry: Nat) -> Size {
   require start < @phase.steps
   proved require entry.value() == @phase.exact_entry(start, @fraction_bits)
   claim start < result <= @phase.steps
