@@ -8,6 +8,21 @@ import ./fraction { Fraction }
 // The numbers from low / 2^precision to high / 2^precision.
 pub data Bounds { low: Nat, high: Nat }
 
+// The precision to try first. Raising the bounds to a power loses about as many bits as the
+// exponent has, so this nearly always leaves enough to settle an entry of up to 64 bits in one try.
+pub const first_precision = 128
+
+// Bounds take several multiplications at full precision for each bit of the exponent, while only
+// the last few of a whole power's are long. So they only pay if they're about this many times
+// shorter.
+const min_size_ratio = 16
+
+// This only affects the speed, since either way gives the exact answer.
+pub fn are_cheaper_than_power(base: Fraction, exponent: Size, precision: Size) -> Bool {
+  power_bits = i128(exponent) * base.denominator.bit_length()
+  precision < power_bits / min_size_ratio
+}
+
 pub spec fn Bounds.enclose(self, number: Ratio, precision: Int) -> Bool {
   number.denominator > 0
     and ratio(@low.value(), big.power(2, precision)).is_at_most(number)
@@ -34,9 +49,8 @@ pub fn power_exceeds(base: Fraction, exponent: Size, limit: Fraction) -> Bool {
   if base.numerator == base.denominator { return not base.is_at_most(limit) }
 
   // Tighten the bounds until the limit is outside them, or the whole power is about as cheap.
-  exact_bits = i128(exponent) * base.denominator.bit_length()
-  var precision: Size = 128
-  while precision < exact_bits / 16 {
+  var precision: Size = first_precision
+  while are_cheaper_than_power(base, exponent, precision) {
     power = of_power(base, exponent, precision)
     one = Nat.from_u64(1).shl(precision)
     if Fraction(power.high, one).is_at_most(limit) { return false }

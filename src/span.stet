@@ -56,9 +56,8 @@ pub fn Span.at_power(self, factor: Fraction, exponent: Size) -> Nat {
 
   // If both bounds on the weight give one entry, the weight gives it too. If they don't, tighten
   // them, until it's about as cheap to work out the whole power.
-  exact_bits = i128(exponent) * factor.denominator.bit_length()
-  var precision: Size = 128
-  while precision < exact_bits / 16 {
+  var precision: Size = bounds.first_precision
+  while bounds.are_cheaper_than_power(factor, exponent, precision) {
     weight = bounds.of_power(factor, exponent, precision)
     one = Nat.from_u64(1).shl(precision)
     low = Fraction(weight.low, one)
