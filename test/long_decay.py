@@ -3,24 +3,22 @@
 
 The same decay, written at three times the rate and scaled by 1/3, has to give the same outputs.
 """
-import os
-import subprocess
-from pathlib import Path
+import program
+from program import LISTING, TABLE
 
 STEPS = 1_000_000
 GUARD_BITS = 200
 
 
-def run(tolerance, start="3e-4", options=()):
-    Path("in").write_text(f"""
+def run(tolerance, start="3e-4", scale=None):
+    schedule = f"""
 format fit16
 peak 3e-4
 steps {STEPS}
 tolerance {tolerance}
 step-decay steps={STEPS} from={start} factor=0.99999 every=1
-""")
-    command = [os.environ["PROGRAM"], "in", "--table", "bin", "--listing", "hex", *options]
-    return subprocess.run(command, capture_output=True, text=True, timeout=60)
+"""
+    return program.run(schedule, scale, text=True, timeout=60)
 
 
 # Each value times 2^200. It's short by less than a million, which is far too little to matter here.
@@ -42,14 +40,14 @@ assert accepted.stdout.splitlines() == [
     "peak entry 0x9d49 = 0.000299997627735137939453125, first at step 0",
     "phase 1 begins at step 0: step-decay, 1,000,000 steps",
 ], accepted
-assert Path("bin").read_bytes() == b"".join((value >> GUARD_BITS - 27).to_bytes(2, "little") for value in values)
+assert TABLE.read_bytes() == b"".join((value >> GUARD_BITS - 27).to_bytes(2, "little") for value in values)
 
-outputs = Path("bin").read_bytes(), Path("hex").read_bytes()
-Path("bin").unlink()
-Path("hex").unlink()
-scaled = run("1/100 above=1e-6", start="9e-4", options=["--scale", "1/3"])
+outputs = TABLE.read_bytes(), LISTING.read_bytes()
+TABLE.unlink()
+LISTING.unlink()
+scaled = run("1/100 above=1e-6", start="9e-4", scale="1/3")
 assert scaled.stdout == accepted.stdout, scaled
-assert (Path("bin").read_bytes(), Path("hex").read_bytes()) == outputs
+assert (TABLE.read_bytes(), LISTING.read_bytes()) == outputs
 
 needed = next(bits for bits in range(65) if first_coarse_step(bits) is None)
 rejected = run("1/100")

@@ -5,24 +5,26 @@ It takes thousands of bits to tell which side such a value is on. That mustn't b
 whichever piece stays there, and from whichever side.
 """
 import math
-import os
 import resource
-import subprocess
-from pathlib import Path
+
+import program
+from program import TABLE
 
 STEPS = 1_000_000
 BELOW_A_THIRD, ABOVE_A_THIRD = "0." + "3" * 1000, "0." + "3" * 999 + "4"
 CPU_SECONDS = 10  # A run should take about one. Time on the clock would depend on the other scripts.
 
 
+def limit_cpu():
+    resource.setrlimit(resource.RLIMIT_CPU, (CPU_SECONDS, CPU_SECONDS))
+
+
 def table_of(phase, scale):
-    Path("in").write_text(f"format UQ0.32\npeak 1\nsteps {STEPS}\n{phase} steps={STEPS}\n")
-    command = [os.environ["PROGRAM"], "in", "--table", "bin", "--listing", "hex", "--scale", scale]
-    run = subprocess.run(command, capture_output=True, text=True,
-                         preexec_fn=lambda: resource.setrlimit(resource.RLIMIT_CPU, (CPU_SECONDS, CPU_SECONDS)))
+    schedule = f"format UQ0.32\npeak 1\nsteps {STEPS}\n{phase} steps={STEPS}\n"
+    run = program.run(schedule, scale, text=True, preexec_fn=limit_cpu)
     assert run.returncode >= 0, f"{phase:.80} at {scale:.20} was stopped, with a limit of {CPU_SECONDS} s"
     assert run.returncode == 0, run.stderr
-    return Path("bin").read_bytes()
+    return TABLE.read_bytes()
 
 
 def words(entry, count):

@@ -4,18 +4,19 @@ import os
 import subprocess
 from pathlib import Path
 
+import program
+
 STEPS = 10_000
 SCALES = range(1, 9)
-Path("in").write_text(f"format UQ0.8\npeak 1\nsteps {STEPS}\nconstant steps={STEPS} value=1/256\n")
+program.SCHEDULE.write_text(f"format UQ0.8\npeak 1\nsteps {STEPS}\nconstant steps={STEPS} value=1/256\n")
 
 
 def sweep(folder, name_for):
     """Runs every scale at once, in a folder that's then left with just their outputs."""
     folder.mkdir(exist_ok=True)
-    runs = [subprocess.Popen([
-        os.environ["PROGRAM"], "in", "--scale", str(scale),
-        "--table", folder / f"{name_for(scale)}.bin", "--listing", folder / f"{name_for(scale)}.hex",
-    ], stdout=subprocess.DEVNULL) for scale in SCALES]
+    commands = [program.command(scale, folder / f"{name_for(scale)}.bin", folder / f"{name_for(scale)}.hex")
+                for scale in SCALES]
+    runs = [subprocess.Popen(command, stdout=subprocess.DEVNULL) for command in commands]
     codes = [run.wait() for run in runs]
     assert set(os.listdir(folder)) == {f"{name_for(scale)}.{end}" for scale in SCALES for end in ["bin", "hex"]}
     return codes

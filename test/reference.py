@@ -4,14 +4,14 @@
 Every byte counts: the table, the listing, the report, and the message for a rejected schedule.
 """
 import math
-import os
 import random
-import subprocess
 import sys
 from collections import namedtuple
 from decimal import Decimal, localcontext
 from fractions import Fraction
-from pathlib import Path
+
+import program
+from program import LISTING, TABLE
 
 Phase = namedtuple("Phase", "keyword parameters values")
 Tolerance = namedtuple("Tolerance", "share above")
@@ -168,13 +168,11 @@ def lines_of(lines):
     return "".join(f"{line}\n" for line in lines).encode()
 
 
-def actual_outcome(schedule, options):
-    Path("in").write_bytes(schedule)
-    Path("bin").write_bytes(OLD_TABLE)
-    Path("hex").write_bytes(OLD_LISTING)
-    command = [os.environ["PROGRAM"], "in", "--table", "bin", "--listing", "hex", *options]
-    run = subprocess.run(command, capture_output=True)
-    return Outcome(run.returncode, run.stdout, run.stderr, Path("bin").read_bytes(), Path("hex").read_bytes())
+def actual_outcome(schedule, scale):
+    TABLE.write_bytes(OLD_TABLE)
+    LISTING.write_bytes(OLD_LISTING)
+    run = program.run(schedule, scale)
+    return Outcome(run.returncode, run.stdout, run.stderr, TABLE.read_bytes(), LISTING.read_bytes())
 
 
 def random_tolerance(values, fraction_bits):
@@ -231,12 +229,11 @@ def check_random_schedule(has_tolerance, scale=None):
     if has_tolerance:
         tolerance, line = random_tolerance(values, fraction_bits)
         lines.insert(rng.randint(0, len(lines)), line)
-    schedule = lines_of(lines)
+    schedule = lines_of(lines).decode()
 
     expected = expected_outcome(integer_bits, fraction_bits, Fraction(peak), tolerance, phases)
-    options = ["--scale", scale] if scale else []
-    for part, got, wanted in zip(Outcome._fields, actual_outcome(schedule, options), expected):
-        assert got == wanted, f"{options}\n{schedule.decode()}{part} is {got!r:.600}\nand not {wanted!r:.600}"
+    for part, got, wanted in zip(Outcome._fields, actual_outcome(schedule, scale), expected):
+        assert got == wanted, f"At scale {scale}:\n{schedule}{part} is {got!r:.600}\nand not {wanted!r:.600}"
 
     if scale and Fraction(scale) != 1:
         way = "up" if Fraction(scale) > 1 else "down"
