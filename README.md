@@ -1,6 +1,24 @@
 # schedtab
 
-Compiles a learning-rate schedule into a fixed-point table for an integer-only trainer. Each entry is the floor of the schedule's exact rational value at that step, times two to the number of fraction bits. No floating point is used.
+A trainer that has only integers can't work out its learning rate from a formula, so it reads the rate from a table with one entry for each training step. schedtab makes that table. You write a schedule from pieces such as a warmup and a decay, and it saves a binary table for the trainer and a hex listing for you to read.
+
+Each entry is the schedule's exact value at that step, times two to the number of fraction bits, rounded down. No floating point is used. A schedule that would overflow your format or exceed your peak is rejected.
+
+## Running it
+
+This is examples/small.schedule:
+
+    format UQ0.32   # no integer bits, and 32 fraction bits
+    peak   3e-4
+    steps  10000
+
+    warmup              steps=500   from=0     to=3e-4
+    constant            steps=1500  value=3e-4
+    step-decay          steps=3000  from=3e-4  factor=2/3  every=1000
+    polynomial-decay    steps=4000  from=1e-4  to=1e-5     power=2
+    inverse-time-decay  steps=1000  from=1e-5  rate=1/100
+
+From the top of this project, build the program and compile that schedule:
 
     stet build
     tmp/main examples/small.schedule --table tmp/small.bin --listing tmp/small.hex
@@ -16,33 +34,21 @@ That saves the binary table and the hex listing, and prints a report:
     phase 4 begins at step 5000: polynomial-decay, 4,000 steps
     phase 5 begins at step 9000: inverse-time-decay, 1,000 steps
 
-If some entries are 0 though their exact values aren't, one more line follows the peak entry's. That alone rejects nothing.
+Some entries may be 0 though their exact values aren't. That alone rejects nothing, but a line such as `underflow in 5,085 steps, first at step 1` then follows the peak entry's.
 
-    underflow in 5,085 steps, first at step 1
-
-It exits with 1 if the schedule is rejected, 2 for a wrong command line or a schedule that can't be read, 3 if an output can't be written, and 102 if the system refuses the memory for the table.
+The program exits with 0 if all went well, 1 if the schedule is rejected, 2 for a wrong command line or a schedule that can't be read, 3 if an output can't be written, and 102 if the system refuses the memory for the table.
 
 ## Writing a schedule
 
-    format UQ0.32   # no integer bits, and 32 fraction bits
-    peak   3e-4
-    steps  10000
+A schedule has a line for each setting, and a line for each phase. A `#` begins a comment.
 
-    warmup              steps=500   from=0     to=3e-4
-    constant            steps=1500  value=3e-4
-    step-decay          steps=3000  from=3e-4  factor=2/3  every=1000
-    polynomial-decay    steps=4000  from=1e-4  to=1e-5     power=2
-    inverse-time-decay  steps=1000  from=1e-5  rate=1/100
-
-- A line, and so a comment, ends at LF, at CR LF or at a lone CR, and at nothing else. They may be mixed, and the last line needn't have one.
 - `format UQm.n` is unsigned, with m integer bits and n fraction bits. n is at most 64, and m + n is from 1 to 128. m may be negative: UQ-11.27 is a 16-bit format that holds values below 2^-11.
-- `format fitW`, with W from 1 to 128, chooses the W-bit format with the most fraction bits, 64 at most, in which no entry overflows, or UQW.0 if there's none. Only the entries affect the choice, and all else is as if you had written that format.
+- `format fitW`, with W from 1 to 128, chooses the W-bit format with the most fraction bits, 64 at most, in which no entry overflows, or UQW.0 if there's none. Only the entries affect the choice, so the peak and a warmup's `to` needn't fit. All else is as if you had written that format.
 - `peak` is the value that no entry may exceed.
 - `steps` is the number of training steps. The phases, which run in the order written, have to add up to it.
 - `tolerance 1/100`, or `tolerance 1/100 above=1e-6`, is optional. A step is *too coarse* if its exact value is greater than `above`, which is 0 by default, and its entry falls short of that value by more than this share of it. The share has to be below 1, and `tolerance 0` asks for exact entries.
-- A constant is written as `2`, `1/3`, `0.001` or `3e-4`, and is read exactly. `steps`, `every` and `power` are whole numbers from 1 up.
 
-In a phase of N steps, t counts from 0 to N - 1:
+A phase's line has a piece, `steps=N`, and each parameter in that piece's formula, just once and in any order. In the formulas, t counts from 0 to N - 1.
 
 | Piece | Exact value | It needs |
 |-|-|-|
@@ -52,9 +58,30 @@ In a phase of N steps, t counts from 0 to N - 1:
 | `polynomial-decay` | to + (from - to) × (1 - t/N)^power | to ≤ from |
 | `inverse-time-decay` | from / (1 + rate × t) | |
 
-A schedule is rejected if any entry would overflow the format, exceed the peak or be too coarse, and the message names the first such step. For the tolerance, it also gives the fewest fraction bits with which no step of the whole schedule is too coarse, whatever would then overflow or exceed the peak:
+A constant is written as `2`, `1/3`, `0.001` or `3e-4`, and is read exactly. `steps`, `every` and `power` are whole numbers from 1 up.
 
-    step 2, in phase 1 (step-decay), is too coarse in UQ-11.19; the tolerance needs 23 fraction bits
+A line, and so a comment, ends at LF, at CR LF or at a lone CR, and at nothing else. They may be mixed, and the last line needn't have one.
+
+### When a schedule is rejected
+
+A schedule is rejected if any entry would overflow the format, exceed the peak or be too coarse, and the message names the first such step. For example, examples/coarse.schedule decays too far for 8 bits:
+
+    format    fit8
+    peak      3e-4
+    steps     6
+    tolerance 1/100
+
+    step-decay  steps=6  from=3e-4  factor=1/10  every=2
+
+Compile it:
+
+    tmp/main examples/coarse.schedule --table tmp/coarse.bin --listing tmp/coarse.hex
+
+That saves nothing, and exits with 1:
+
+    schedtab: examples/coarse.schedule: step 2, in phase 1 (step-decay), is too coarse in UQ-11.19; the tolerance needs 23 fraction bits
+
+Those are the fewest fraction bits with which no step of the whole schedule is too coarse, whatever would then overflow or exceed the peak.
 
 ## Scaling a schedule
 
@@ -65,7 +92,13 @@ A schedule is rejected if any entry would overflow the format, exceed the peak o
 - K is written like any constant, and has to be greater than 0. It's 1 by default.
 - Each `from`, `to` and `value` is multiplied exactly, so an entry is still rounded only once. A phase keeps its steps, and its `factor`, `every`, `power` or `rate`.
 - A fitted format, the underflow line and the tolerance go by the scaled values. The outputs say nothing of the scale.
-- `peak` and `above` stay as they're written. A scale that lifts an entry above the peak is rejected, so **declare a peak that's high enough for the top of your sweep.** To run the schedule above at up to four times its rate, that's `peak 12e-4`.
+- `peak` and `above` stay as they're written. A scale that lifts an entry above the peak is rejected, so **declare a peak that's high enough for the top of your sweep.** To run examples/small.schedule at up to four times its rate, that's `peak 12e-4`.
+
+### Don't sweep with `fitW`
+
+With `fitW`, scales that differ by a power of two can give the very same bytes, and only the format moves. With `format fit16` and `peak 12e-4`, examples/small.schedule gives one binary table at the scales 1/4, 1/2, 1, 2 and 4, while its format goes from UQ-13.29 to UQ-9.25. A trainer that's set up for one format would run that whole sweep at one rate.
+
+So **fit once at the top of the sweep, and write that format in the schedule.** Here the report for `--scale 4` gives UQ-9.25, so write `format UQ-9.25` in place of `format fit16`.
 
 ## The outputs
 
@@ -76,9 +109,17 @@ The **table** has no header. It's one little-endian word for each step, of the s
     00000000  // 0
     00000a10  // 1
 
-An output can't be the schedule, by any name or link. That's checked as a run starts, again as saving begins, and once more before the listing is written. If it is, the run exits with 2, and changes no file. What remains uncovered is a change during the save itself: a link that's made in the instant between a check and the opening of that output, or a schedule that's moved onto an output after the last check.
+### An output can't be the schedule
+
+The schedule and the two outputs have to be three different files, by any name or link. A schedule that's moved onto an output still counts as the schedule. That's checked as a run starts, again as saving begins, and once more before the listing is written. If they aren't different, the run exits with 2, and changes no file.
+
+The checks can't see a change during the save itself. That's a link that's made in the instant between a check and the opening of that output, or a schedule that's moved onto an output after the last check.
+
+## Several runs at once
 
 If runs share their outputs and all exit with 0, the table and the listing come from one of them. A run reads its listing back once it has saved the table. If another run's is there, it waits a moment and saves both again. After ten tries it exits with 3, and says that another run is writing its output. Read the pair only when every run has ended.
+
+## Time and memory
 
 A million steps take about 0.3 seconds, or up to about 3 with large powers, such as a decay of 0.99999 at every step. Those take longer with entries of 128 bits (about 7 seconds) or a factor of many digits (about 17 for a hundred). A long run of one entry is worked out only once, whatever its piece and scale. The table is built in memory, at up to 32 bytes a step.
 
@@ -86,9 +127,9 @@ Fitting and an ordinary scale add little to those times, and so do most toleranc
 - A tolerance that has to be checked at every step, as `tolerance 0` does on a warmup, makes a run take about five times as long.
 - A scale of very many digits costs what such constants do, at each step whose entry changes. For a million such steps, a thousand digits add about half a second, or up to 2 seconds in a polynomial decay. Ten thousand digits, which is what 1e-9999 has, add about 4 seconds, or up to 20 in a decay with a large power.
 
-## What's proved, and what's tested
+## What's proved
 
-### Proved
+`stet prove` proves these for every input. The proofs assume the claims of Stet's own libraries, including its big integers, and they don't show that a run finishes.
 
 **Reading the schedule**
 - A schedule that's accepted has just the format, peak, step count, tolerance and phases that its lines give, in order, and each parameter has the value that's written for it. src/grammar.stet says where the lines end and what they mean.
@@ -112,17 +153,26 @@ Fitting and an ordinary scale add little to those times, and so do most toleranc
 - The report counts every step that was lost to 0, and no other, and names the first. It has that line only if there's such a step.
 - A run that succeeds prints that report, for your schedule at your scale, and nothing else on standard output.
 - No file is saved but the two outputs. Neither is touched until the whole schedule has compiled, and the schedule and the outputs have since been checked to be three different files.
+- Unless an output is a device such as /dev/null, a run succeeds only if it checked its listing after it last saved.
 
-### Where the proofs stop
+## What's only tested
 
-They assume the claims of Stet's own libraries, including its big integers. They don't show that a run finishes. These are only tested:
-- That the command accepts every valid schedule and K. A command that refused them all would still pass the proofs.
-- That an unknown or repeated parameter is rejected, and the messages for mistakes in a schedule's text.
-- Reading the command line, including that the scale is 1 if it's left out.
-- Saving the outputs. Their bytes are proved right, but not that they reach the files. Tests show that each file gets its own bytes and is replaced whole, and that a full disk leaves both as they were.
-- That runs which share their outputs leave one run's pair. It's proved that a run succeeds only if it checked its listing after it last saved, but not that the check, which compares a 64-bit checksum, is enough. A simulation tries three runs in many orders, and test/parallel.py tries eight real ones.
-- That a rejection's message is the one that's printed, and the exit codes.
-- That a link or another spelling of a path is seen to be the same file, and that a schedule is still known if it's moved onto an output. The check misses a link to an output that doesn't exist yet, and the moment that "The outputs" describes.
-- That no input causes a panic or a hang.
+- The command accepts every valid schedule and K. A command that refused them all would still pass the proofs.
+- An unknown or repeated parameter is rejected, and a mistake in a schedule's text gets the right message.
+- The command line is read correctly, and the scale is 1 if it's left out.
+- The outputs' bytes, which are proved right, reach the files. Each file gets its own bytes and is replaced whole, and a full disk leaves both as they were.
+- Runs that share their outputs leave one run's pair. It isn't proved that checking the listing, by a 64-bit checksum, is enough for that.
+- A rejection's message is the one that's printed, and the exit codes are right.
+- A link or another spelling of a path is seen to be the same file, and a schedule is still known if it's moved onto an output. The check misses a link to an output that doesn't exist yet, and a change during the save itself.
+- No input causes a panic or a hang.
 
-test/reference.py runs the built program on 2,600 random schedules, 600 of them with a scale, and compares every byte of the table, the listing, the report and any rejection with what Python's exact fractions give. It fails unless they've included each word size, formats with no fraction bits and with no or negative integer bits, entries of all 128 bits, fitted formats, underflows, a loss of exactly the tolerance, each piece being too coarse and being scaled up and down, and a scale that crosses the peak each way. test/long_run.py runs two million steps. It checks the report, the warmup and a sample of the decays' entries, and that the whole listing matches the table. test/long_decay.py fits a million steps of decay, and checks every entry under one tolerance and the rejection under another. It also gets the same outputs by scaling a higher decay. test/long_scale.py puts a million steps of each piece just above and just below an entry, with a scale of a thousand digits, and limits each run's time.
+`stet test --scripts` runs all of the tests. Those in src/*.tests try each module, and run the whole command on a simulated machine, where the disk can fail and three runs can race. The scripts run the built program:
+
+| Script | What it does |
+|-|-|
+| test/reference.py | It compares every byte of the results of 2,600 random schedules with test/model.py, which uses Python's exact fractions. It fails unless they reach every case in test/cases.py. |
+| test/long_run.py | It compiles two million steps, and checks the report, the listing, the warmup and a sample of the decays' entries. |
+| test/long_decay.py | It fits a million steps of decay, checks every entry, and tries two tolerances and a scale. |
+| test/long_scale.py | It times a million steps of each piece, which a scale of a thousand digits puts just beside an entry. |
+| test/parallel.py | It starts eight runs at once, with their own outputs and with shared ones. |
+| test/run.sh | It tries pipes, links, /dev/null, a table that's too large and wrong command lines. |
