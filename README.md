@@ -111,7 +111,7 @@ The **table** has no header. It's one little-endian word for each step, of the s
 
 ### An output can't be the schedule
 
-The schedule and the two outputs have to be three different files, by any name or link. A schedule that's moved onto an output still counts as the schedule. That's checked as a run starts, again as saving begins, and once more before the listing is written. If they aren't different, the run exits with 2, and changes no file.
+The schedule and the two outputs have to be three different files, by any name or link. A schedule that's moved onto an output still counts as the schedule. That's checked as a run starts, again as saving begins, and once more before the listing is written. If a check fails, the run exits with 2, and changes no file.
 
 The checks can't see a change during the save itself. That's a link that's made in the instant between a check and the opening of that output, or a schedule that's moved onto an output after the last check.
 

@@ -13,8 +13,7 @@ pub data Bounds { low: Nat, high: Nat }
 pub const first_precision = 128
 
 // Bounds take several multiplications at full precision for each bit of the exponent, while only
-// the last few of a whole power's are long. So they only pay if they're about this many times
-// shorter.
+// the last few of a whole power's are long. So they pay if they're roughly this many times shorter.
 const min_size_ratio = 16
 
 // This only affects the speed, since either way gives the exact answer.

@@ -5,7 +5,7 @@ type RunFiles {
   schedule: cli.File,
   binary: cli.File,
   listing: cli.File,
-  held_schedule: io.File? = none,  // Once it's open, unless it's something like a pipe.
+  held_schedule: io.File? = none,  // none until it's opened, or if it's something like a pipe
 }
 
 spec fn RunFiles.are_named_by(self, options: Options) -> Bool {
@@ -43,8 +43,7 @@ fn RunFiles.check_differ(self) {
   }
 }
 
-// Whether this output is the file that has the schedule's name now, or the one that had it at
-// first.
+// Whether this output is the file that has the schedule's name, or the one that had it at first.
 fn RunFiles.is_schedule(self, output: cli.File) -> Bool {
   is_same_file(output, @schedule) or (@held_schedule is some(held) and leads_to(output, held))
 }

@@ -9,8 +9,7 @@ const max_attempts = 10
 // There's nothing to lock instead: the outputs may not exist yet, and are replaced by each save,
 // and package.stet keeps the program out of the rest of their folders.
 fn RunFiles.save(self, compiled: Table) {
-  // If there's a pair, it succeeds only if it has found its own listing since it last replaced
-  // them.
+  // If there's a pair, it succeeds only if it has found its own listing since it last saved.
   claim if succeeds {
     last RunFiles.replace_outputs(self, compiled) returned pair
       and if pair is some(checksum) {
@@ -33,8 +32,7 @@ fn RunFiles.save(self, compiled: Table) {
 }
 
 // Neither file is replaced until the disk holds all of both, and the table is replaced last.
-// Returns the listing's checksum, or none if an output is /dev/null and so there's no pair to
-// spoil.
+// Returns the listing's checksum, or none if an output is /dev/null, which leaves no pair.
 fn RunFiles.replace_outputs(self, compiled: Table) -> u64? {
   claim if succeeds and result is none {
     is_device(@binary) returned true or is_device(@listing) returned true
